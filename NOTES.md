@@ -1,0 +1,27 @@
+# Notes
+
+## Open questions about the spec
+
+- **Is the tolerance for a whole loop, or for each comparison in it?** Here it's for each
+  comparison: a loop of three disagrees when it fails to close by more than three tolerances. So
+  "clearly beat" means "by more than the tolerance". With one allowance for a whole loop, honest
+  noise would flag any loop that's long enough, and no quick search could promise to find one.
+- **Which races may be paired?** Any two of one session, and not only neighbors, because coaches
+  often undo one swap as they make the next. Races of different sessions are never paired.
+- **Is moving seats within a boat a change in the crew?** Here it is, so such a pair doesn't count.
+- **Should results from different boat classes be scaled?** One rower moves a pair more than an
+  eight, but the spec gives no factor. Only distance is scaled, so keep one class to a file.
+
+## Rules that must always hold
+
+1. A pair of races counts if, and only if, the same boats raced the same distance in one session,
+   and the sole change was that one rower from each boat took the other's seat.
+2. The rower who makes a boat faster gets the credit, by the right amount. A slow hull, or a wind
+   that costs both boats the same time, favors nobody.
+3. Two rowers are ranked against each other if, and only if, a chain of comparisons links them.
+4. When the results all agree, the standings give exactly the differences that they add up to.
+5. Every loop that's reported is real, and disagrees by more than my tolerance.
+6. No contradiction is hidden: every loop that disagrees is reported, or shares a comparison with
+   one that is.
+7. Nothing in my file is dropped silently. A mistake is refused with its line, and a race that
+   gave no comparison is named.
