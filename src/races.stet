@@ -1,0 +1,61 @@
+// A race as the coach recorded it: two boats, their crews and their finishing times.
+
+// Exact to the microsecond, so that times add up without the errors of floats.
+pub type Seconds = Decimal(6)
+
+// The limit of a day keeps sums of times far from overflow.
+pub type FinishTime = Seconds where 0 < it <= 86_400
+pub type Meters = Int where it >= 1
+
+// The crew is in seat order. Rowers are told apart by their exact names.
+pub data Boat { name: Text, crew: List<Text>, time: FinishTime }
+
+pub data RaceId { session: Text, name: Text }
+
+RaceId is Shown {
+  fn text(self) -> Text { "{@session} #{@name}" }
+}
+
+// The boats are kept in order of their names, so that two races of the same boats line up whichever
+// way they were written down.
+pub type Race {
+  pub readonly id: RaceId,
+  pub readonly distance: Meters,
+  pub readonly first: Boat,
+  pub readonly second: Boat,
+}
+
+pub type InvalidRace = same_boat_twice(Text) | empty_boat(Text) | rower_twice(Text)
+
+InvalidRace is Shown {
+  fn text(self) -> Text {
+    match self {
+      :same_boat_twice(boat) => "both boats are called {boat}"
+      :empty_boat(boat) => "{boat} has no crew"
+      :rower_twice(rower) => "{rower} is in two seats at once"
+    }
+  }
+}
+
+// Fails with an InvalidRace if the race can't have happened. The boats may come in either order.
+pub fn Race.new(take id: RaceId, distance: Meters, take one: Boat, take other: Boat) -> Race {
+  if one.name == other.name { fail InvalidRace.same_boat_twice(one.name) }
+  if one.crew.is_empty() { fail InvalidRace.empty_boat(one.name) }
+  if other.crew.is_empty() { fail InvalidRace.empty_boat(other.name) }
+
+  var seated = Set<Text>()
+  for rower in one.crew + other.crew {
+    if not seated.add(rower) { fail InvalidRace.rower_twice(rower) }
+  }
+
+  if one.name < other.name {
+    Race { id, distance, first: one, second: other }
+  } else {
+    Race { id, distance, first: other, second: one }
+  }
+}
+
+// How long before the second boat the first one finished. It's negative if the second boat won.
+pub fn Race.gap(self) -> Seconds { @second.time - @first.time }
+
+pub fn Race.rowers(self) -> List<Text> { @first.crew + @second.crew }
