@@ -37,3 +37,15 @@ pub fn beats(rower: Str, rival: Str, margin: Seconds) -> Comparison {
     distance: 1000,
   }
 }
+
+// For generated tests. With so few rowers, repeats and loops are common.
+pub type Rower = ann | bea | cat | dee | eve | fay
+pub type Tenths = Int where -40 <= it <= 40
+pub data Outcome { rower: Rower, rival: Rower, tenths: Tenths }
+
+// Leaves out a rower against themselves, which no pair of races can give.
+pub fn comparisons_of(outcomes: [Outcome]) -> List<Comparison> {
+  outcomes.filter(outcome => outcome.rower != outcome.rival).map(outcome => {
+    beats(outcome.rower.name, outcome.rival.name, Seconds.units(outcome.tenths * 100_000))
+  })
+}

@@ -1,0 +1,64 @@
+import ./fixtures { Outcome, Rower, Tenths, beats, comparisons_of }
+import ./groups
+
+test "margins add up along a chain" {
+  found = speeds(["Ann", "Bea", "Cat"], [beats("Ann", "Bea", 1), beats("Cat", "Bea", -2.5)])
+  expect found[0] == 0 and found[1] == -1 and found[2] == -3.5
+}
+
+test "repeated comparisons are averaged" {
+  evidence = [beats("Ann", "Bea", 1), beats("Ann", "Bea", 2), beats("Bea", "Ann", -6)]
+  expect speeds(["Ann", "Bea"], evidence)[1] == -3
+}
+
+test "a loop's disagreement is shared evenly" {
+  evidence = [beats("Ann", "Bea", 1), beats("Bea", "Cat", 1), beats("Ann", "Cat", 5)]
+  found = speeds(["Ann", "Bea", "Cat"], evidence)
+  expect found[1] == -2 and found[2] == -4
+}
+
+test "results that agree give back the true speeds" (
+  truth: [Tenths; 6],
+  pairs: List<(Rower, Rower)>,
+) {
+  true_speed =
+    Map.of(Rower.all, rower => ("{rower.name}", Seconds.units(truth[Int(rower)] * 100_000)))
+  evidence = pairs
+    .filter(((one, other)) => one != other)
+    .map(
+      ((one, other)) => beats(one.name, other.name, true_speed[one.name] - true_speed[other.name])
+    )
+
+  for rowers in groups.linked_groups(evidence) {
+    expect speeds(rowers, evidence)
+      == rowers.map(rower => true_speed[rower] - true_speed[rowers[0]])
+  }
+}
+
+fn squared_error(rowers: [Text], found: [Seconds], evidence: [Comparison]) -> Int {
+  evidence.sum(comparison => {
+    rower = rowers.find(comparison.rower) else return 0
+    rival = rowers.find(comparison.rival) else panic("a group has both ends")
+    (found[rower] - found[rival] - comparison.margin()).units.pow(2)
+  })
+}
+
+test "no nudge to one rower's speed fits the evidence better" (outcomes: List<Outcome>) {
+  evidence = comparisons_of(outcomes)
+  for rowers in groups.linked_groups(evidence) {
+    found = speeds(rowers, evidence)
+    for at in 0..rowers.size {
+      for microseconds in [-3, 3] {
+        var nudged = copy found
+        nudged[at] += Seconds.units(microseconds)
+        expect squared_error(rowers, nudged, evidence) > squared_error(rowers, found, evidence)
+      }
+    }
+  }
+}
+
+test "a long chain loses no precision" {
+  rowers = List.filled_by(300, at => "r{at}")
+  evidence = List.filled_by(299, at => beats(rowers[at + 1], rowers[at], 1.000001))
+  expect speeds(rowers, evidence)[299] == 299.000299
+}
