@@ -59,3 +59,10 @@ pub fn Race.new(take id: RaceId, distance: Meters, take one: Boat, take other: B
 pub fn Race.gap(self) -> Seconds { @second.time - @first.time }
 
 pub fn Race.rowers(self) -> List<Text> { @first.crew + @second.crew }
+
+// Results are shown, and ties are judged, to a hundredth of a second.
+pub type Hundredths = Decimal(2)
+
+pub fn to_hundredths(seconds: Seconds) -> Hundredths {
+  Hundredths.from_decimal(seconds, :half_even) else panic("fewer places always fit")
+}

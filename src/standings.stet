@@ -1,0 +1,64 @@
+// Ranks each linked group of rowers on its own.
+import ./fit
+import ./groups { is_linked }
+import ./races { Seconds, to_hundredths }
+import ./swaps { Comparison }
+
+// `behind` is how many seconds per 1000 m the rower is slower than the fastest of their group.
+pub data Standing { rower: Text, behind: Seconds }
+
+// The fastest rower comes first, and rowers who tie are in order of their names.
+pub data Group { standings: List<Standing> }
+
+pub fn Group.has(self, rower: Str) -> Bool { @standings.any(standing => standing.rower == rower) }
+
+// Counts from 1. Rowers who are level to the hundredth share a place.
+pub fn Group.place(self, standing: Standing) -> Int {
+  1 + @standings.count(other => to_hundredths(other.behind) < to_hundredths(standing.behind))
+}
+
+pub type Standings { pub readonly comparisons: List<Comparison>, pub readonly groups: List<Group> }
+  // Two rowers share a table exactly when a chain of comparisons links them.
+  claim every i in 0..@groups.size, j in 0..@groups.size {
+    every one in @groups[i].standings, other in @groups[j].standings {
+      (i == j) == is_linked(@comparisons, one.rower, other.rower)
+    }
+  }
+
+pub fn rank(take comparisons: List<Comparison>) -> Standings {
+  claim result.comparisons == old comparisons
+  claim every comparison in result.comparisons {
+    result.has(comparison.rower) and result.has(comparison.rival)
+  }
+
+  ranked = groups.linked_groups(comparisons).map(rowers => rank_group(rowers, comparisons))
+  Standings { comparisons, groups: ranked }
+}
+
+fn rank_group(rowers: [Text], comparisons: [Comparison]) -> Group {
+  claim every standing in result.standings { rowers.has(standing.rower) }
+  claim every rower in rowers { result.has(rower) }
+
+  speeds = fit.speeds(rowers, comparisons)
+  fastest = speeds.max() else panic("a group has rowers")
+  var standings = List.filled_by(rowers.size, at => {
+    Standing { rower: rowers[at], behind: fastest - speeds[at] }
+  })
+
+  standings.sort_by(standing => (to_hundredths(standing.behind), standing.rower[..]))
+  Group { standings }
+}
+
+pub fn Standings.has(self, rower: Str) -> Bool { @groups.any(group => group.has(rower)) }
+
+// How many seconds per 1000 m `rower` is estimated to be faster than `rival`. Returns none if no
+// chain of comparisons links them.
+pub fn Standings.margin(self, rower: Str, rival: Str) -> Seconds? {
+  claim (result is not none)
+    == (@has(rower) and @has(rival) and is_linked(@comparisons, rower, rival))
+
+  group = try @groups.first_where(group => group.has(rower))
+  one = try group.standings.first_where(standing => standing.rower == rower)
+  other = try group.standings.first_where(standing => standing.rower == rival)
+  other.behind - one.behind
+}

@@ -1,0 +1,49 @@
+import ./fixtures { Outcome, Rower, beats, comparisons_of }
+
+fn tables(standings: Standings) -> List<Text> {
+  standings.groups.map(group => {
+    group.standings
+      .map(row => "{group.place(row)} {row.rower} {to_hundredths(row.behind)}")
+      .join(", ")
+  })
+}
+
+fn two_squads() -> Standings {
+  rank([beats("Cat", "Ann", 1), beats("Ann", "Bea", 0.5), beats("Dee", "Eve", -9)])
+}
+
+test "each group has its own standings, with its fastest rower first" {
+  expect tables(two_squads()) == ["1 Cat 0.00, 2 Ann 1.00, 3 Bea 1.50", "1 Eve 0.00, 2 Dee 9.00"]
+}
+
+test "there's a margin between rowers who were never swapped, but only within a group" {
+  expect two_squads().margin("Cat", "Bea") == 1.5
+  expect two_squads().margin("Bea", "Cat") == -1.5
+  expect two_squads().margin("Cat", "Eve") is none
+  expect two_squads().margin("Cat", "Zoe") is none
+}
+
+test "rowers who are level to the hundredth share a place" {
+  standings = rank([beats("Cat", "Bea", 0.004), beats("Cat", "Ann", 0.01)])
+  expect tables(standings) == ["1 Bea 0.00, 1 Cat 0.00, 3 Ann 0.01"]
+}
+
+test "the order and direction of the evidence don't matter" (outcomes: List<Outcome>) {
+  evidence = comparisons_of(outcomes)
+  retold = evidence.reversed().map(comparison => comparison.flipped())
+  expect tables(rank(retold)) == tables(rank(evidence))
+}
+
+test "each compared rower is listed once, in order of speed" (outcomes: List<Outcome>) {
+  evidence = comparisons_of(outcomes)
+  standings = rank(evidence)
+  for group in standings.groups {
+    expect group.standings.map(standing => to_hundredths(standing.behind)).is_sorted()
+  }
+
+  listed = standings.groups.flat_map(group => group.standings.map(standing => standing.rower))
+  for rower in Rower.all {
+    is_compared = evidence.any(found => found.rower == rower.name or found.rival == rower.name)
+    expect listed.count(name => name == rower.name) == if is_compared { 1 } else { 0 }
+  }
+}
