@@ -1,0 +1,95 @@
+// Says what it means for a loop of comparisons to disagree, and whether any loop does.
+//
+// A step is a comparison read in one direction, from its rower to its rival. Around a loop, the
+// steps' margins should add up to 0.
+import ./races { Seconds }
+import ./swaps { Comparison }
+
+// How far one comparison may be off, in seconds per 1000 m. A loop is allowed that for each step.
+pub type Tolerance = Seconds where 0 <= it <= 86_400
+
+// Each comparison, followed by itself flipped.
+pub fn both_ways(comparisons: [Comparison]) -> List<Comparison> {
+  claim every comparison in comparisons {
+    result.has(comparison) and result.has(comparison.flipped())
+  }
+
+  claim every step in result { comparisons.has(step) or comparisons.has(step.flipped()) }
+
+  comparisons.flat_map(comparison => [comparison, comparison.flipped()])
+}
+
+spec fn is_chain(steps: [Comparison]) -> Bool {
+  steps.size > 0 and every at in 1..steps.size { steps[at - 1].rival == steps[at].rower }
+}
+
+// In microseconds, and rounded down, so that rounding never makes a loop disagree.
+spec fn exact_margin(step: Comparison) -> Int { (step.swing.units * 500).floor_div(step.distance) }
+
+spec fn total_margin(steps: [Comparison]) -> Int { steps.sum(step => exact_margin(step)) }
+
+// Whether the steps lead back to the first rower, and make them faster than themselves by more than
+// the tolerance explains.
+pub spec fn disagrees(steps: [Comparison], tolerance: Tolerance) -> Bool {
+  is_chain(steps)
+    and steps[steps.size - 1].rival == steps[0].rower
+    and total_margin(steps) > steps.size * tolerance.units
+}
+
+// How many microseconds of a step's margin are more than the tolerance explains.
+pub fn excess(step: Comparison, tolerance: Tolerance) -> Int {
+  step.margin().units - tolerance.units
+}
+
+// Whether no loop of these steps disagrees. It looks for a deficit for each rower that explains
+// every step to within the tolerance, by Bellman-Ford. Deficits settle within a round for each
+// rower, unless a loop that disagrees keeps raising them.
+pub fn all_agree(steps: [Comparison], tolerance: Tolerance) -> Bool {
+  claim if result {
+    every path: List<Comparison> {
+      if every step in path { steps.has(step) } { not disagrees(path, tolerance) }
+    }
+  }
+
+  var deficits = Deficits {}
+  for _ in 0..=Set.of(steps.map(step => step.rower)).size {
+    if steps.all(step => deficits.explains(step, tolerance)) {
+      prove every path: List<Comparison> {
+        if every step in path { steps.has(step) } { not disagrees(path, tolerance) }
+      } by {
+        deficits_add_up(deficits, path, tolerance)
+      }
+
+      return true
+    }
+
+    for step in steps {
+      if not deficits.explains(step, tolerance) {
+        deficits.by_rower[step.rival] = deficits.of(step.rower) + excess(step, tolerance)
+      }
+    }
+  }
+
+  false
+}
+
+// How many microseconds each rower is supposed to be behind. Everyone starts level.
+type Deficits { by_rower: Map<Text, Int> = Map() }
+
+fn Deficits.of(self, rower: Str) -> Int { @by_rower.get(rower) else 0 }
+
+fn Deficits.explains(self, step: Comparison, tolerance: Tolerance) -> Bool {
+  @of(step.rival) >= @of(step.rower) + excess(step, tolerance)
+}
+
+// If each step of a chain is explained, so is the whole chain. Around a loop, the deficits cancel.
+proof fn deficits_add_up(deficits: Deficits, path: [Comparison], tolerance: Tolerance) {
+  claim if is_chain(path) and every step in path {
+    exact_margin(step) - tolerance.units <= deficits.of(step.rival) - deficits.of(step.rower)
+  } {
+    total_margin(path) - path.size * tolerance.units
+      <= deficits.of(path[path.size - 1].rival) - deficits.of(path[0].rower)
+  }
+
+  if path.size > 1 { deficits_add_up(deficits, path[..path.size - 1], tolerance) }
+}
