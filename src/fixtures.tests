@@ -27,7 +27,7 @@ pub fn race(
 
 // A comparison over 1000 m that finds `rower` faster by `margin`, in a session of its own.
 pub fn beats(rower: Str, rival: Str, margin: Seconds) -> Comparison {
-  session = "{rower}-{rival}"
+  session = "{rower} beats {rival} by {margin}"
   Comparison {
     before: RaceId { session, name: "1" },
     after: RaceId { session, name: "2" },

@@ -36,6 +36,23 @@ pub spec fn disagrees(steps: [Comparison], tolerance: Tolerance) -> Bool {
     and total_margin(steps) > steps.size * tolerance.units
 }
 
+pub fn is_disagreeing(steps: [Comparison], tolerance: Tolerance) -> Bool {
+  claim result == disagrees(steps, tolerance)
+
+  var rower = (steps.last() else return false).rival, total = 0
+  for at, step in steps {
+    invariant rower == steps[if at == 0 { steps.size - 1 } else { at - 1 }].rival
+    invariant total == total_margin(steps[..at]) - at * tolerance.units
+    invariant at == 0 or (is_chain(steps[..at]) and steps[steps.size - 1].rival == steps[0].rower)
+
+    if step.rower != rower { return false }
+    rower = step.rival
+    total += excess(step, tolerance)
+  }
+
+  total > 0
+}
+
 // How many microseconds of a step's margin are more than the tolerance explains.
 pub fn excess(step: Comparison, tolerance: Tolerance) -> Int {
   step.margin().units - tolerance.units

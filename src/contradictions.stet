@@ -1,0 +1,75 @@
+// Chooses which of the loops that disagree to report. There can be exponentially many, so a loop is
+// only reported if it names a pair of races that no shorter or worse one has.
+import ./loop_search
+import ./loops { Tolerance, disagrees }
+import ./races { RaceId, Seconds }
+import ./swaps { Comparison }
+
+// Each step's rival is the next step's rower, and the last step leads back to the first.
+pub data Contradiction { steps: List<Comparison> }
+
+// How many seconds per 1000 m the loop makes a rower faster than themselves.
+pub fn Contradiction.disagreement(self) -> Seconds { @steps.sum(step => step.margin()) }
+
+// The races involved, each once.
+pub fn Contradiction.races(self) -> List<RaceId> {
+  Set.of(@steps.flat_map(step => [step.before, step.after])).keys()
+}
+
+type RacePair = (RaceId, RaceId)
+
+fn pair_of(step: Comparison) -> RacePair { (step.before, step.after) }
+
+spec fn is_reported(found: [Contradiction], pair: RacePair) -> Bool {
+  any contradiction in found {
+    any step in contradiction.steps { pair_of(step) == pair }
+  }
+}
+
+pub fn find(comparisons: [Comparison], tolerance: Tolerance) -> List<Contradiction> {
+  // There are no false alarms.
+  claim every contradiction in result { disagrees(contradiction.steps, tolerance) }
+
+  // Any loop that disagrees has a pair of races in the report.
+  claim every path: List<Comparison> {
+    if disagrees(path, tolerance)
+        and every step in path { loops.both_ways(comparisons).has(step) } {
+      any step in path { is_reported(result, pair_of(step)) }
+    }
+  }
+
+  steps = loops.both_ways(comparisons)
+  var findings = Findings {}
+
+  // One loop can hide another from the search, so it goes on until what's left all agrees.
+  loop {
+    unreported = steps.filter(step => not findings.pairs.has(pair_of(step)))
+    if loops.all_agree(unreported, tolerance) { return findings.contradictions }
+
+    candidates = shortest_first(unreported, tolerance)
+    if candidates.is_empty() { panic("the search finds the shortest loop that disagrees") }
+    for candidate in candidates {
+      if not loops.is_disagreeing(candidate.steps, tolerance) {
+        panic("the search found a real loop")
+      }
+
+      findings.add_if_new(candidate)
+    }
+  }
+}
+
+fn shortest_first(steps: [Comparison], tolerance: Tolerance) -> List<Contradiction> {
+  loop_search.find_loops(steps, tolerance)
+    .map(positions => Contradiction { steps: positions.map(position => steps[position]) })
+    .sorted_by(candidate => (candidate.steps.size, -candidate.disagreement()))
+}
+
+type Findings { contradictions: List<Contradiction> = [], pairs: Set<RacePair> = Set() }
+  claim every pair in @pairs { is_reported(@contradictions, pair) }
+
+fn Findings.add_if_new(edit self, contradiction: Contradiction) {
+  if contradiction.steps.all(step => @pairs.has(pair_of(step))) { return }
+
+  @contradictions.push(contradiction)
+  for step in contradiction.steps { @pairs.add(pair_of(step)) }
+}

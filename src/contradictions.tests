@@ -1,0 +1,65 @@
+import ./fixtures { Outcome, beats, comparisons_of }
+
+// Each loop as its rowers, in order.
+fn rounds(comparisons: [Comparison], tolerance: Tolerance) -> List<Text> {
+  find(comparisons, tolerance).map(found => found.steps.map(step => step.rower).join(" "))
+}
+
+test "three rowers who each beat the next are reported with their races, and no others" {
+  triangle = [beats("Ann", "Bea", 1), beats("Bea", "Cat", 2), beats("Ann", "Cat", -3)]
+  [found] = find([beats("Dee", "Ann", 5)] + triangle, 0.5) else panic("there's one loop")
+  expect found.steps == [triangle[0], triangle[1], triangle[2].flipped()]
+  expect found.disagreement() == 6
+  expect found.races() == triangle.flat_map(step => [step.before, step.after])
+}
+
+test "a loop can disagree without anyone beating themselves" {
+  evidence = [beats("Ann", "Bea", 1), beats("Bea", "Cat", 1), beats("Ann", "Cat", 8)]
+  expect rounds(evidence, 1) == ["Bea Ann Cat"]
+  expect rounds(evidence, 2).is_empty()
+}
+
+test "a loop is found though the two halves of it are each within the tolerance" {
+  square = [beats("A", "B", 1.2), beats("B", "C", 1.2), beats("C", "D", 1.2), beats("D", "A", 1.2)]
+  expect rounds(square + [beats("A", "C", 0)], 1) == ["A B C D"]
+}
+
+test "a long loop is found" {
+  ring = List.filled_by(60, at => beats("r{at}", "r{(at + 1) % 60}", 0.6))
+  expect find(ring, 0.5) == [Contradiction { steps: ring }]
+}
+
+// Every loop that continues `path`, visits no rower twice and disagrees, found by trying them all.
+fn every_bad_loop(
+  path: [Comparison],
+  steps: [Comparison],
+  tolerance: Tolerance,
+) -> List<List<Comparison>> {
+  end = path[path.size - 1].rival
+  if end == path[0].rower {
+    swing = path.sum(step => step.swing)
+    return if swing > tolerance * 2 * path.size { [copy path] } else { [] }
+  }
+
+  steps
+    .filter(step => step.rower == end and not path.any(earlier => earlier.rival == step.rival))
+    .flat_map(step => every_bad_loop(path + [step], steps, tolerance))
+}
+
+type FewOutcomes = List<Outcome> where it.size <= 14
+
+test "the report matches a search of every loop" (outcomes: FewOutcomes) {
+  tolerance: Tolerance = each(0, 0.5, 1.5)
+  evidence = comparisons_of(outcomes)
+  steps = evidence + evidence.map(comparison => comparison.flipped())
+  bad_loops = steps.flat_map(step => every_bad_loop([step], steps, tolerance))
+
+  found = find(evidence, tolerance)
+  for contradiction in found { expect bad_loops.has(contradiction.steps) }
+
+  named = found.flat_map(contradiction => contradiction.races())
+  for bad_loop in bad_loops {
+    expect bad_loop.any(step => named.has(step.before))
+    if bad_loop.size <= 4 { expect bad_loop.all(step => named.has(step.before)) }
+  }
+}
