@@ -1,0 +1,64 @@
+// Estimates rowers' relative speeds from seat races. This is the library's entry point: make each
+// race with `Race.new`, and pass them all to `analyze`. Nothing in the library uses a port.
+import ./contradictions
+import ./loops
+import ./pairing
+import ./races
+import ./standings
+import ./swaps
+
+pub type Boat = races.Boat
+pub type Comparison = swaps.Comparison
+pub type Contradiction = contradictions.Contradiction
+pub type Group = standings.Group
+pub type Race = races.Race
+pub type RaceId = races.RaceId
+pub type Seconds = races.Seconds
+pub type SkippedPair = pairing.SkippedPair
+pub type Standings = standings.Standings
+pub type Tolerance = loops.Tolerance
+
+pub const default_tolerance: Tolerance = 0.5
+
+pub data Analysis {
+  tolerance: Tolerance,
+  standings: Standings,  // This also has the comparisons.
+  contradictions: List<Contradiction>,
+  skipped: List<SkippedPair>,
+  unused: List<RaceId>,  // The races that are in no comparison.
+  unranked: List<Text>,  // The rowers who raced, but are in no comparison.
+}
+
+// Counting a race twice would give it twice the weight, and a report couldn't tell the two apart.
+pub data DuplicateRace { id: RaceId }
+
+DuplicateRace is Shown {
+  fn text(self) -> Text { "there are two races called {@id}" }
+}
+
+// Each session's races should be in the order that they were rowed, though that only decides which
+// invalid pairs are listed as skipped.
+pub fn analyze(results: [Race], tolerance: Tolerance = default_tolerance) -> Analysis {
+  var ids = Set<RaceId>(), unranked = Set<Text>()
+  for race in results {
+    if not ids.add(race.id) { fail DuplicateRace { id: race.id } }
+    unranked.extend(race.rowers())
+  }
+
+  paired = pairing.pair_up(results)
+  ranked = standings.rank(paired.comparisons)
+  unranked.retain(rower => not ranked.has(rower))
+  Analysis {
+    tolerance,
+    standings: ranked,
+    contradictions: contradictions.find(paired.comparisons, tolerance),
+    skipped: paired.skipped,
+    unused: paired.unused,
+    unranked: unranked.keys().sorted(),
+  }
+}
+
+// Whether the group's standings rest on comparisons that contradict each other.
+pub fn Analysis.is_disputed(self, group: Group) -> Bool {
+  @contradictions.any(found => found.steps.any(step => group.has(step.rower)))
+}
