@@ -1,0 +1,128 @@
+// Words an analysis for the coach.
+import printf
+import unicode
+import ./races { to_hundredths }
+import ./seat_race { Analysis, Comparison, Contradiction, Group, RaceId, Seconds }
+
+pub fn full(analysis: Analysis) -> Text {
+  comparisons = analysis.standings.comparisons
+  var sections = standings_sections(analysis) + contradiction_sections(analysis)
+  if not comparisons.is_empty() {
+    rows = comparisons.map(found => step_row(if found.swing < 0 { found.flipped() } else { found }))
+    sections.push(section("Comparisons", rows))
+  }
+
+  if not analysis.skipped.is_empty() {
+    rows =
+      analysis.skipped.map(pair => row([pair_name(pair.before, pair.after), pair.reason.message]))
+    sections.push(section("Pairs that don't count", rows))
+  }
+
+  if not analysis.unused.is_empty() {
+    sections.push(section("Races in no comparison", analysis.unused.map(id => row(["{id}"]))))
+  }
+
+  sections.join("\n")
+}
+
+fn standings_sections(analysis: Analysis) -> List<Text> {
+  groups = analysis.standings.groups
+  var sections = List<Text>()
+  sections.push(match groups.size {
+    0 => "No pair of races counts, so nobody is ranked.\n"
+    1 => "Margins are in seconds per 1000 m.\n"
+    else => "Margins are in seconds per 1000 m. Rowers in different groups can't be compared.\n"
+  })
+
+  for at, group in groups {
+    warning = if analysis.is_disputed(group) { " (in dispute: see the contradictions)" } else { "" }
+    title = "Group {at + 1}{warning}"
+    rows = group_rows(group, analysis.standings.comparisons)
+    sections.push(section(title, rows, [:right, :left, :right, :right]))
+  }
+
+  if not analysis.unranked.is_empty() {
+    rows = analysis.unranked.map(rower => row([rower]))
+    sections.push(section("Not ranked, since they're in no comparison", rows))
+  }
+
+  sections
+}
+
+fn group_rows(group: Group, comparisons: [Comparison]) -> List<List<Text>> {
+  var rows = List<List<Text>>()
+  rows.push(row(["Place", "Rower", "Behind", "Comparisons"]))
+  for standing in group.standings {
+    rower = standing.rower
+    count = comparisons.count(found => found.rower == rower or found.rival == rower)
+    rows.push(row(["{group.place(standing)}", rower, seconds(standing.behind), "{count}"]))
+  }
+
+  rows
+}
+
+fn contradiction_sections(analysis: Analysis) -> List<Text> {
+  if analysis.standings.comparisons.is_empty() { return [] }
+
+  found = analysis.contradictions
+  verdict = if found.is_empty() {
+    "No contradictions"
+  } else {
+    found.size.with_noun("contradiction", "contradictions")
+  }
+
+  var sections = List<Text>()
+  sections.push("{verdict} at a tolerance of {exact(analysis.tolerance)} for each comparison.\n")
+  for at, contradiction in found {
+    allowed = exact(analysis.tolerance * contradiction.steps.size)
+    error = seconds(contradiction.disagreement())
+    title = "Loop {at + 1} is out by {error}, which is more than the {allowed} allowed"
+    sections.push(section(title, contradiction.steps.map(step => step_row(step))))
+  }
+
+  if found.size > 1 { sections.extend(suspect_sections(found)) }
+  sections
+}
+
+// One wrong time can spoil many loops, so the races that most of them share are worth checking.
+fn suspect_sections(found: [Contradiction]) -> List<Text> {
+  var loop_counts = Map<RaceId, Int>()
+  for contradiction in found {
+    for id in contradiction.races() { loop_counts.increment(id) }
+  }
+
+  most = loop_counts.values().max() else panic("a loop has races")
+  if most == 1 { return [] }
+
+  suspects = loop_counts.filter((_, count) => count == most).map((id, _) => row(["{id}"]))
+  [section("Races to check first, each in {most} of the {found.size} loops", suspects)]
+}
+
+fn step_row(step: Comparison) -> List<Text> {
+  margin = seconds(step.margin().abs())
+  outcome: Text = if step.swing > 0 {
+    "{step.rower} beat {step.rival} by {margin}"
+  } else if step.swing < 0 {
+    "{step.rower} lost to {step.rival} by {margin}"
+  } else {
+    "{step.rower} tied with {step.rival}"
+  }
+
+  swing = "the gap moved {exact(step.swing.abs())} s over {step.distance} m"
+  row([pair_name(step.before, step.after), outcome, swing])
+}
+
+fn pair_name(before: RaceId, after: RaceId) -> Text { "{before} and #{after.name}" }
+
+fn seconds(value: Seconds) -> Text { to_hundredths(value).text() }
+
+fn exact(value: Seconds) -> Text { value.text().without_trailing_zeros() }
+
+// Names come from a file, so they aren't trusted with the terminal.
+fn row(cells: [Str]) -> List<Text> { cells.map(cell => printf.replace_control_chars(cell)) }
+
+fn section(title: Str, rows: [List<Text>], alignments: [unicode.Align] = []) -> Text {
+  var text = "{title}\n"
+  for line in unicode.format_table(rows, alignments).lines() { text.add("  {line}\n") }
+  text
+}
