@@ -24,6 +24,36 @@ test "the coach sets the tolerance" with scenarios {
   })
 }
 
+test "two rowers are compared if a chain links them" with scenarios {
+  with_tool(() => {
+    expect run_command("compare squad.csv bea DEE").stdout == """
+      Bea is 1.00 s per 1000 m slower than Dee, by all the evidence.
+
+      Shortest chain
+        Mon #2 and #3  Bea lost to Dee by 1.00  the gap moved 2 s over 1000 m
+
+      """
+    expect run_command("compare squad.csv Ann Cat").stdout.starts_with("""
+      Ann is 0.50 s per 1000 m faster than Cat, by all the evidence.
+      Their group has contradictions, which the report lists.
+      """)
+    expect run_command("compare squad.csv Cat Eve").stdout.starts_with("Cat and Eve are level.")
+  })
+}
+
+test "other rowers aren't compared" with scenarios {
+  with_tool(() => {
+    expect run_command("compare squad.csv Ann Dee")
+      == CommandResult { stdout: "No chain of valid comparisons links Ann and Dee.\n" }
+    expect run_command("compare squad.csv Fay Bea")
+      == CommandResult { stdout: "No chain of valid comparisons links Fay and Bea.\n" }
+    expect run_command("compare squad.csv Ann Zoe")
+      == CommandResult { exit_code: 2, stderr: "seatrace: nobody called Zoe is in the results\n" }
+    expect run_command("compare squad.csv Ann ann")
+      == CommandResult { exit_code: 2, stderr: "seatrace: name two different rowers\n" }
+  })
+}
+
 test "a bad file ends with a message and no report" with scenarios {
   with_tool(() => {
     expect run_command("report -", input: "session,race\n") == CommandResult {

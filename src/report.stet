@@ -25,6 +25,27 @@ pub fn full(analysis: Analysis) -> Text {
   sections.join("\n")
 }
 
+pub fn head_to_head(analysis: Analysis, rower: Str, rival: Str) -> Text {
+  estimate = analysis.estimate(rower, rival)
+    else return safe_line("No chain of valid comparisons links {rower} and {rival}.")
+
+  margin = to_hundredths(estimate.margin)
+  var text = safe_line(
+    if margin == 0 {
+      "{rower} and {rival} are level."
+    } else {
+      direction = if margin > 0 { "faster" } else { "slower" }
+      "{rower} is {margin.abs()} s per 1000 m {direction} than {rival}, by all the evidence."
+    }
+  )
+
+  if estimate.is_disputed {
+    text.add("Their group has contradictions, which the report lists.\n")
+  }
+
+  text + "\n" + section("Shortest chain", estimate.chain.map(step => step_row(step)))
+}
+
 fn standings_sections(analysis: Analysis) -> List<Text> {
   groups = analysis.standings.groups
   var sections = List<Text>()
@@ -120,6 +141,8 @@ fn exact(value: Seconds) -> Text { value.text().without_trailing_zeros() }
 
 // Names come from a file, so they aren't trusted with the terminal.
 fn row(cells: [Str]) -> List<Text> { cells.map(cell => printf.replace_control_chars(cell)) }
+
+fn safe_line(text: Str) -> Text { printf.replace_control_chars(text) + "\n" }
 
 fn section(title: Str, rows: [List<Text>], alignments: [unicode.Align] = []) -> Text {
   var text = "{title}\n"

@@ -86,4 +86,5 @@ test "a name can't send escapes to the terminal" {
     race("3", "{evil}x", 200, "Bea", 200, session: evil),
   ])
   expect not full(analysis).contains("\u{1b}")
+  expect not head_to_head(analysis, evil, "Bea").contains("\u{1b}")
 }

@@ -82,6 +82,12 @@ fn Spellings.of(edit self, column: Column, typed: Str) -> Text {
   @by_key.get_or_insert((column, unicode.name_key(name)), name)
 }
 
+// Finds the name that someone meant, by the same rule that matches names within a file.
+pub fn find_name(names: [Text], typed: Str) -> Text? {
+  key = unicode.name_key(tidy_name(typed))
+  try names.first_where(name => unicode.name_key(name) == key)
+}
+
 fn tidy_name(typed: Str) -> Text { unicode.trim(typed).words().list().join(" ") }
 
 fn parse_distance(text: Str) -> Meters? { Meters.of(try text.trim_suffix("m").trim().to_int()) }

@@ -1,6 +1,8 @@
 // Estimates rowers' relative speeds from seat races. This is the library's entry point: make each
 // race with `Race.new`, and pass them all to `analyze`. Nothing in the library uses a port.
+import ./chains
 import ./contradictions
+import ./groups
 import ./loops
 import ./pairing
 import ./races
@@ -61,4 +63,23 @@ pub fn analyze(results: [Race], tolerance: Tolerance = default_tolerance) -> Ana
 // Whether the group's standings rest on comparisons that contradict each other.
 pub fn Analysis.is_disputed(self, group: Group) -> Bool {
   @contradictions.any(found => found.steps.any(step => group.has(step.rower)))
+}
+
+// `margin` is how many seconds per 1000 m one rower is faster than another, by all the evidence.
+// `chain` is just one shortest way from the first to the second, so it may add up differently.
+pub data Estimate { margin: Seconds, chain: List<Comparison>, is_disputed: Bool }
+
+// Returns none if no chain of comparisons links the two rowers.
+pub fn Analysis.estimate(self, rower: Str, rival: Str) -> Estimate? {
+  claim if result is not none { groups.is_linked(@standings.comparisons, rower, rival) }
+
+  margin = try @standings.margin(rower, rival)
+  chain = chains.shortest(@standings.comparisons, rower, rival) else panic("the rowers are linked")
+  is_disputed = @standings.groups.any(group => group.has(rower) and @is_disputed(group))
+  Estimate { margin, chain, is_disputed }
+}
+
+// Everyone who raced, whether they're ranked or not.
+pub fn Analysis.rowers(self) -> List<Text> {
+  groups.compared_rowers(@standings.comparisons) + @unranked
 }

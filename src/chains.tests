@@ -1,0 +1,28 @@
+import ./fixtures { Outcome, Rower, beats, comparisons_of }
+import ./standings
+
+test "the shortest chain is found, and told from the first rower's side" {
+  long_way = [beats("Ann", "Bea", 1), beats("Bea", "Cat", 1), beats("Cat", "Dee", 1)]
+  short_way = [beats("Eve", "Ann", 1), beats("Eve", "Dee", 4)]
+  chain = shortest(long_way[..] + short_way, "Ann", "Dee") else panic("they're linked")
+  expect chain == [short_way[0].flipped(), short_way[1]]
+}
+
+test "there's a chain exactly when there's a margin" (
+  outcomes: List<Outcome>,
+  one: Rower,
+  other: Rower,
+) {
+  evidence = comparisons_of(outcomes)
+  chain = shortest(evidence, one.name, other.name)
+  expect (chain is none) == (standings.rank(evidence).margin(one.name, other.name) is none)
+
+  steps = chain else return
+  var reached: Text = one.name
+  for step in steps {
+    expect step.rower == reached and (evidence.has(step) or evidence.has(step.flipped()))
+    reached = step.rival
+  }
+
+  expect reached == other.name
+}
