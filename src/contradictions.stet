@@ -27,8 +27,11 @@ spec fn is_reported(found: [Contradiction], pair: RacePair) -> Bool {
 }
 
 pub fn find(comparisons: [Comparison], tolerance: Tolerance) -> List<Contradiction> {
-  // There are no false alarms.
+  // There are no false alarms: each loop disagrees, and is made of the coach's own comparisons.
   claim every contradiction in result { disagrees(contradiction.steps, tolerance) }
+  claim every contradiction in result {
+    every step in contradiction.steps { comparisons.has(step) or comparisons.has(step.flipped()) }
+  }
 
   // Any loop that disagrees has a pair of races in the report.
   claim every path: List<Comparison> {
@@ -59,6 +62,10 @@ pub fn find(comparisons: [Comparison], tolerance: Tolerance) -> List<Contradicti
 }
 
 fn shortest_first(steps: [Comparison], tolerance: Tolerance) -> List<Contradiction> {
+  claim every candidate in result {
+    every step in candidate.steps { steps.has(step) }
+  }
+
   loop_search.find_loops(steps, tolerance)
     .map(positions => Contradiction { steps: positions.map(position => steps[position]) })
     .sorted_by(candidate => (candidate.steps.size, -candidate.disagreement()))

@@ -71,7 +71,10 @@ pub data Estimate { margin: Seconds, chain: List<Comparison>, is_disputed: Bool 
 
 // Returns none if no chain of comparisons links the two rowers.
 pub fn Analysis.estimate(self, rower: Str, rival: Str) -> Estimate? {
-  claim if result is not none { groups.is_linked(@standings.comparisons, rower, rival) }
+  claim (result is not none)
+    == (@standings.has(rower)
+      and @standings.has(rival)
+      and groups.is_linked(@standings.comparisons, rower, rival))
 
   margin = try @standings.margin(rower, rival)
   chain = chains.shortest(@standings.comparisons, rower, rival) else panic("the rowers are linked")

@@ -147,5 +147,8 @@ pub fn Comparison.margin(self) -> Seconds {
 
 // The same evidence, told from the rival's side.
 pub fn Comparison.flipped(self) -> Comparison {
+  claim result.rower == @rival and result.rival == @rower and result.swing.units + @swing.units == 0
+  claim result.before == @before and result.after == @after and result.distance == @distance
+
   Comparison { ..self, rower: @rival, rival: @rower, swing: -@swing }
 }
