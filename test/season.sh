@@ -1,0 +1,38 @@
+#!/bin/sh
+# Runs the built program on far more than a club's season: 200 rowers in 6,000 races.
+set -eu
+
+# Rower n is n hundredths slower than rower 0. The argument is added to one time, as a typo.
+season() {
+  awk -v typo="$1" 'BEGIN {
+    print "session,race,distance,boat,time,crew"
+    for (session = 0; session < 1000; session++) {
+      stride = 1 + session % 23
+      for (seat = 0; seat < 8; seat++) crew[seat] = (session * 7 + seat * stride) % 200
+      for (race = 1; race <= 6; race++) {
+        for (boat = 0; boat < 2; boat++) {
+          time = 220 + boat + race; names = ""
+          for (seat = 4 * boat; seat < 4 * boat + 4; seat++) {
+            time += crew[seat] / 100
+            names = names (names == "" ? "" : "/") "r" crew[seat]
+          }
+          if (session == 500 && race == 3 && boat == 0) time += typo
+          printf "s%d,%d,1000,boat%d,%.2f,%s\n", session, race, boat, time, names
+        }
+        one = race % 4; other = 4 + (race + session) % 4
+        moved = crew[one]; crew[one] = crew[other]; crew[other] = moved
+      }
+    }
+  }'
+}
+
+season 0 > exact.csv
+"$PROGRAM" report exact.csv --tolerance 0 > out
+grep -q '^No contradictions' out
+awk 'BEGIN { for (n = 0; n < 200; n++) printf "%d r%d %.2f\n", n + 1, n, n / 100 }' > expected
+awk '$1 ~ /^[0-9]+$/ && NF == 4 { print $1, $2, $3 }' out | diff expected -
+"$PROGRAM" compare exact.csv r0 r199 | grep -q '^r0 is 1.99 s per 1000 m faster than r199'
+
+season 60 > typo.csv
+"$PROGRAM" report typo.csv > out
+grep -A1 '^Races to check first' out | grep -qx '  s500 #3'
