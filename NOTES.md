@@ -19,9 +19,25 @@
 2. The rower who makes a boat faster gets the credit, by the right amount. A slow hull, or a wind
    that costs both boats the same time, favors nobody.
 3. Two rowers are ranked against each other if, and only if, a chain of comparisons links them.
-4. When the results all agree, the standings give exactly the differences that they add up to.
+4. When the results all agree, the standings give exactly the differences that they add up to, apart
+   from rounding.
 5. Every loop that's reported is real, and disagrees by more than my tolerance.
 6. No contradiction is hidden: every loop that disagrees is reported, or shares a comparison with
    one that is.
 7. Nothing in my file is dropped silently. A mistake is refused with its line, and a race that
    gave no comparison is named.
+
+## Other rules
+
+- Columns may come in any order, others are ignored, and semicolons, tabs or bars may separate them.
+  No cell of the six may be blank, though a whole row may.
+- A race is known by its session and its name, and has exactly two rows, anywhere in the file.
+- In a file and on the command line, names match whatever their case and spacing, and keep their
+  first spelling. The library's `Race` takes names exactly as they are.
+- A time is above 0, at most 24 hours, and no finer than a microsecond. A tolerance is 0 to 86,400.
+- A cox who's listed counts as one of the crew. The two crews of a race may differ in size.
+- Only consecutive races of a session, in the file's order, are listed as a pair that doesn't count.
+- Two comparisons of the same two rowers are a loop of two.
+- A loop that's out by exactly what's allowed doesn't disagree.
+- Rowers whose times behind round to the same hundredth share a place, and are listed by name.
+- Groups are numbered by the name in each that sorts first, which says nothing about speed.
