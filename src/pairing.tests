@@ -75,3 +75,19 @@ test "each valid pair is counted once, and every other race is named" (plan: Lis
   expect pairs(pairing).sorted() == expected.sorted()
   expect pairing.unused.map(id => "{id}").sorted() == unused.sorted()
 }
+
+test "a pair is listed as skipped if it's invalid, and consecutive in its session" (
+  plan: List<(Day, Seating)>,
+) {
+  var races = List<Race>(), expected = List<Text>()
+  for at, (day, seating) in plan {
+    races.push(race("{at}", seating.blue, 200, seating.red, 200, session: day.name))
+    previous = plan[..at].find_last_where(((other_day, _)) => other_day == day) else continue
+    if not is_one_swap_apart(plan[previous].1, seating) {
+      expected.push("{day.name} #{previous}, {day.name} #{at}")
+    }
+  }
+
+  expect pair_up(races).skipped.map(pair => "{pair.before}, {pair.after}").sorted()
+    == expected.sorted()
+}

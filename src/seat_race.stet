@@ -41,8 +41,24 @@ DuplicateRace is Shown {
 // Each session's races should be in the order that they were rowed, though that only decides which
 // invalid pairs are listed as skipped.
 pub fn analyze(results: [Race], tolerance: Tolerance = default_tolerance) -> Analysis {
+  claim succeeds == results.all_distinct(race => race.id)
+
+  // The comparisons are those of the fair pairs, each once, and every other race is named.
+  claim if succeeds {
+    pairing.all_come_from(result.standings.comparisons, results)
+      and pairing.has_every_fair_pair(result.standings.comparisons, results)
+      and pairing.has_no_pair_twice(result.standings.comparisons)
+      and pairing.names_the_rest(result.unused, result.standings.comparisons, results)
+  }
+
   var ids = Set<RaceId>(), unranked = Set<Text>()
-  for race in results {
+  for at, race in results {
+    invariant every id: RaceId {
+      ids.has(id) == results[..at].any(earlier => earlier.id == id)
+    }
+
+    invariant results[..at].all_distinct(earlier => earlier.id)
+
     if not ids.add(race.id) { fail DuplicateRace { id: race.id } }
     unranked.extend(race.rowers())
   }

@@ -50,16 +50,36 @@ pub spec fn is_fair_test(before: Race, after: Race, rower: Str, rival: Str) -> B
     }
 }
 
-// Fails with a Mismatch if the pair doesn't count.
-pub fn compare(before: Race, after: Race) -> Comparison {
-  claim if succeeds { is_fair_test(before, after, result.rower, result.rival) }
-  claim if fails {
-    every rower: Text, rival: Text { not is_fair_test(before, after, rower, rival) }
+pub spec fn is_fair_pair(before: Race, after: Race) -> Bool {
+  opaque
+
+  claim if result { before.id.session == after.id.session }
+
+  any rower: Text, rival: Text { is_fair_test(before, after, rower, rival) }
+}
+
+// Whether the two races are a fair test, and this is what it says. The swing is the time that the
+// first boat lost, plus the time that the second boat gained.
+pub spec fn Comparison.comes_from(self, before: Race, after: Race) -> Bool {
+  opaque
+
+  claim if result {
+    @before == before.id and @after == after.id and is_fair_pair(before, after)
   }
 
-  claim if succeeds {
-    result.before == before.id and result.after == after.id and result.distance == before.distance
-  }
+  lost = after.first.time.units - before.first.time.units
+  gained = before.second.time.units - after.second.time.units
+  is_fair_test(before, after, @rower, @rival)
+    and @before == before.id
+    and @after == after.id
+    and @distance == before.distance
+    and @swing.units == lost + gained
+}
+
+// Fails with a Mismatch if the pair doesn't count.
+pub fn compare(before: Race, after: Race) -> Comparison {
+  claim succeeds == is_fair_pair(before, after)
+  claim if succeeds { result.comes_from(before, after) }
 
   // If the rower is worth `worth` more than the rival over the course, that's what is found,
   // however the hulls differ and whatever `wind` adds to both boats' times in the second race.
