@@ -11,6 +11,10 @@ pub spec fn is_linked(comparisons: [Comparison], one: Str, other: Str) -> Bool {
     or (is_linked(rest, one, last.rival) and is_linked(rest, last.rower, other))
 }
 
+pub spec fn is_compared(comparisons: [Comparison], rower: Str) -> Bool {
+  any comparison in comparisons { comparison.rower == rower or comparison.rival == rower }
+}
+
 // One rower of each group stands for it. That one has no entry, and the others map to them.
 type Leaders { by_rower: Map<Text, Text> = Map() }
   claim every _, leader in @by_rower { not @by_rower.has(leader) }
@@ -61,6 +65,9 @@ pub fn compared_rowers(comparisons: [Comparison]) -> List<Text> {
     result.has(comparison.rower) and result.has(comparison.rival)
   }
 
+  claim every rower in result { is_compared(comparisons, rower) }
+  claim result.all_distinct(rower => rower)
+
   var rowers = Set<Text>()
   for comparison in comparisons {
     rowers.add(comparison.rower)
@@ -81,6 +88,24 @@ pub fn linked_groups(comparisons: [Comparison]) -> List<List<Text>> {
       and any group in result { group.has(comparison.rival) }
   }
 
+  claim every group in result { group.all_distinct(rower => rower) }
+  claim every group in result {
+    every rower in group { is_compared(comparisons, rower) }
+  }
+
   leaders = find_leaders(comparisons)
-  compared_rowers(comparisons).group_by(rower => Text(leaders.of(rower))).values()
+  rowers = compared_rowers(comparisons)
+  by_leader = rowers.group_by(rower => Text(leaders.of(rower)))
+  groups = by_leader.values()
+
+  // Without these steps, the search for a proof is slow.
+  prove every rower in rowers {
+    by_leader.get(leaders.of(rower)) is some(group) and group.has(rower)
+  }
+
+  prove every rower in rowers {
+    any group in groups { group.has(rower) }
+  }
+
+  groups
 }

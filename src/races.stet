@@ -100,5 +100,7 @@ pub fn Race.rowers(self) -> List<Text> { @first.crew + @second.crew }
 pub type Hundredths = Decimal(2)
 
 pub fn to_hundredths(seconds: Seconds) -> Hundredths {
+  claim (result.units * 10_000 - seconds.units).abs() <= 5000
+
   Hundredths.from_decimal(seconds, :half_even) else panic("fewer places always fit")
 }

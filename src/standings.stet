@@ -1,6 +1,6 @@
 // Ranks each linked group of rowers on its own.
 import ./fit
-import ./groups { is_linked }
+import ./groups { is_compared, is_linked }
 import ./races { Seconds, to_hundredths }
 import ./swaps { Comparison }
 
@@ -11,6 +11,16 @@ pub data Standing { rower: Text, behind: Seconds }
 pub data Group { standings: List<Standing> }
 
 pub fn Group.has(self, rower: Str) -> Bool { @standings.any(standing => standing.rower == rower) }
+
+// Whether nobody is listed twice or above someone faster, and times are counted from the fastest.
+spec fn Group.is_in_order(self) -> Bool {
+  @standings.all_distinct(standing => standing.rower)
+    and (every standing in @standings { standing.behind >= 0 })
+    and (any standing in @standings { standing.behind == 0 })
+    and every lower in 0..@standings.size, higher in 0..lower {
+      to_hundredths(@standings[higher].behind) <= to_hundredths(@standings[lower].behind)
+    }
+}
 
 // Counts from 1. Rowers who are level to the hundredth share a place.
 pub fn Group.place(self, standing: Standing) -> Int {
@@ -25,17 +35,24 @@ pub type Standings { pub readonly comparisons: List<Comparison>, pub readonly gr
     }
   }
 
+  // Nobody is ranked without evidence.
+  claim every group in @groups {
+    every standing in group.standings { is_compared(@comparisons, standing.rower) }
+  }
+
+  claim every comparison in @comparisons { @has(comparison.rower) and @has(comparison.rival) }
+  claim every group in @groups { group.is_in_order() }
+
 pub fn rank(take comparisons: List<Comparison>) -> Standings {
   claim result.comparisons == old comparisons
-  claim every comparison in result.comparisons {
-    result.has(comparison.rower) and result.has(comparison.rival)
-  }
 
   ranked = groups.linked_groups(comparisons).map(rowers => rank_group(rowers, comparisons))
   Standings { comparisons, groups: ranked }
 }
 
 fn rank_group(rowers: [Text], comparisons: [Comparison]) -> Group {
+  proved require rowers.all_distinct(rower => rower)
+  claim result.is_in_order()
   claim every standing in result.standings { rowers.has(standing.rower) }
   claim every rower in rowers { result.has(rower) }
 
@@ -56,6 +73,15 @@ pub fn Standings.has(self, rower: Str) -> Bool { @groups.any(group => group.has(
 pub fn Standings.margin(self, rower: Str, rival: Str) -> Seconds? {
   claim (result is not none)
     == (@has(rower) and @has(rival) and is_linked(@comparisons, rower, rival))
+
+  // It's the difference that their table shows.
+  claim every group in @groups {
+    every one in group.standings, other in group.standings {
+      if one.rower == rower and other.rower == rival {
+        result is some(margin) and margin.units == other.behind.units - one.behind.units
+      }
+    }
+  }
 
   group = try @groups.first_where(group => group.has(rower))
   one = try group.standings.first_where(standing => standing.rower == rower)
