@@ -42,12 +42,37 @@ pub type Standings { pub readonly comparisons: List<Comparison>, pub readonly gr
 
   claim every comparison in @comparisons { @has(comparison.rower) and @has(comparison.rival) }
   claim every group in @groups { group.is_in_order() }
+  claim is_best_fit(@groups, @comparisons)  // This one is checked on every call of `rank`.
 
 pub fn rank(take comparisons: List<Comparison>) -> Standings {
   claim result.comparisons == old comparisons
 
   ranked = groups.linked_groups(comparisons).map(rowers => rank_group(rowers, comparisons))
+  if not is_best_fit(ranked, comparisons) { panic("least squares finds the best fit") }
   Standings { comparisons, groups: ranked }
+}
+
+// The fit uses floats, so its answer is checked in whole numbers. In the best fit, and no other,
+// each rower's estimated margins add up to their measured ones. Each may be off by 2 microseconds
+// for rounding, and by a billionth of all the margins' sizes for the floats.
+fn is_best_fit(tables: [Group], comparisons: [Comparison]) -> Bool {
+  var behind = Map<Text, i128>()
+  for group in tables {
+    for standing in group.standings { behind[standing.rower] = standing.behind.units }
+  }
+
+  total_size = comparisons.sum(comparison => i128(comparison.margin().units).abs())
+  slack = 2 + total_size / 1_000_000_000
+  var errors = Map<Text, List<i128>>()
+  for comparison in comparisons {
+    rower = behind.get(comparison.rower) else return false
+    rival = behind.get(comparison.rival) else return false
+    error = rival - rower - comparison.margin().units
+    errors.get_or_insert(comparison.rower, []).push(error)
+    errors.get_or_insert(comparison.rival, []).push(-error)
+  }
+
+  errors.all((_, own) => own.sum().abs() <= slack * own.size)
 }
 
 fn rank_group(rowers: [Text], comparisons: [Comparison]) -> Group {

@@ -1,3 +1,4 @@
+import random
 import ./fixtures { Outcome, Rower, beats, comparisons_of }
 
 fn tables(standings: Standings) -> List<Text> {
@@ -46,4 +47,33 @@ test "each compared rower is listed once, in order of speed" (outcomes: List<Out
     is_compared = evidence.any(found => found.rower == rower.name or found.rival == rower.name)
     expect listed.count(name => name == rower.name) == if is_compared { 1 } else { 0 }
   }
+}
+
+fn table_of(rows: [(Str, Seconds)]) -> List<Group> {
+  [Group { standings: rows.map(((rower, behind)) => Standing { rower, behind }) }]
+}
+
+test "the check of the fit refuses a wrong sign, a wrong size and a missing rower" {
+  evidence = [beats("Ann", "Bea", 1), beats("Bea", "Ann", -3), beats("Bea", "Cat", 1)]
+  expect is_best_fit(table_of([("Ann", 0), ("Bea", 2), ("Cat", 3)]), evidence)
+  expect is_best_fit(table_of([("Ann", 0), ("Bea", 2), ("Cat", 3.000002)]), evidence)
+  expect not is_best_fit(table_of([("Ann", 0), ("Bea", 2), ("Cat", 3.000003)]), evidence)
+  expect not is_best_fit(table_of([("Ann", 0), ("Bea", 2), ("Cat", 2.999997)]), evidence)
+  expect not is_best_fit(table_of([("Cat", 0), ("Bea", 1), ("Ann", 3)]), evidence)
+  expect not is_best_fit(table_of([("Ann", 0), ("Bea", 1), ("Cat", 2)]), evidence)
+  expect not is_best_fit(table_of([("Ann", 0), ("Bea", 2)]), evidence)
+}
+
+// Floats are at their worst here. The first rower has no equation of their own, so they collect
+// everyone's errors.
+test "the check passes a long chain of the largest margins, with many repeats" (seed: u64) {
+  var rng = random.new(seed), evidence = List<Comparison>()
+  for at in 0..149 {
+    for _ in 0..=rng.below(if at < 100 { 1 } else { 9 }) {
+      margin = Seconds.units(86_400_000_000_000 - rng.below(1_000_000_000_000))
+      evidence.push(beats("r{at}", "r{at + 1}", margin))
+    }
+  }
+
+  expect rank(evidence).groups.size == 1
 }
