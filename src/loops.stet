@@ -90,10 +90,11 @@ pub fn all_agree(steps: [Comparison], tolerance: Tolerance) -> Bool {
   false
 }
 
-// How many microseconds each rower is supposed to be behind. Everyone starts level.
-type Deficits { by_rower: Map<Text, Int> = Map() }
+// How many microseconds each rower is supposed to be behind. Everyone starts level. A loop that
+// disagrees adds its whole error in each round, which can be more than an Int holds.
+type Deficits { by_rower: Map<Text, i128> = Map() }
 
-fn Deficits.of(self, rower: Str) -> Int { @by_rower.get(rower) else 0 }
+fn Deficits.of(self, rower: Str) -> i128 { @by_rower.get(rower) else 0 }
 
 fn Deficits.explains(self, step: Comparison, tolerance: Tolerance) -> Bool {
   @of(step.rival) >= @of(step.rower) + excess(step, tolerance)

@@ -26,3 +26,8 @@ test "rounding doesn't make an exact loop disagree" {
   thirds = [beats("Ann", "Bea", 0.5), beats("Bea", "Cat", 0.5), beats("Ann", "Cat", 1)]
   expect agree(thirds.map(comparison => Comparison { ..comparison, distance: 1500 }), 0)
 }
+
+test "a long loop of the largest margins doesn't overflow" {
+  ring = List.filled_by(500, at => beats("r{at}", "r{(at + 1) % 500}", 86_399_999))
+  expect not agree(ring, 0.5)
+}
