@@ -1,7 +1,7 @@
 // Chooses which of the loops that disagree to report. There can be exponentially many, so a loop is
 // only reported if it names a pair of races that no shorter or worse one has.
 import ./loop_search
-import ./loops { Tolerance, disagrees }
+import ./loops { Tolerance, disagrees, is_made_of }
 import ./races { RaceId, Seconds }
 import ./swaps { Comparison }
 
@@ -26,32 +26,57 @@ spec fn is_reported(found: [Contradiction], pair: RacePair) -> Bool {
   }
 }
 
-pub fn find(comparisons: [Comparison], tolerance: Tolerance) -> List<Contradiction> {
-  // There are no false alarms: each loop disagrees, and is made of the coach's own comparisons.
-  claim every contradiction in result { disagrees(contradiction.steps, tolerance) }
-  claim every contradiction in result {
-    every step in contradiction.steps { comparisons.has(step) or comparisons.has(step.flipped()) }
+// Whether there are no false alarms: each loop disagrees, and is made of these comparisons.
+pub spec fn are_real(
+  found: [Contradiction],
+  comparisons: [Comparison],
+  tolerance: Tolerance,
+) -> Bool {
+  every contradiction in found {
+    disagrees(contradiction.steps, tolerance) and is_made_of(contradiction.steps, comparisons)
   }
+}
 
-  // Any loop that disagrees has a pair of races in the report.
-  claim every path: List<Comparison> {
-    if disagrees(path, tolerance)
-        and every step in path { loops.both_ways(comparisons).has(step) } {
-      any step in path { is_reported(result, pair_of(step)) }
+// Whether any loop of these comparisons that disagrees has a pair of races in the report.
+pub spec fn hide_none(
+  found: [Contradiction],
+  comparisons: [Comparison],
+  tolerance: Tolerance,
+) -> Bool {
+  every path: List<Comparison> {
+    if disagrees(path, tolerance) and is_made_of(path, comparisons) {
+      any step in path { is_reported(found, pair_of(step)) }
     }
   }
+}
+
+pub fn find(comparisons: [Comparison], tolerance: Tolerance) -> List<Contradiction> {
+  claim are_real(result, comparisons, tolerance)
+  claim hide_none(result, comparisons, tolerance)
 
   steps = loops.both_ways(comparisons)
   var findings = Findings {}
 
   // One loop can hide another from the search, so it goes on until what's left all agrees.
   loop {
+    invariant are_real(findings.contradictions, comparisons, tolerance)
+
     unreported = steps.filter(step => not findings.pairs.has(pair_of(step)))
+    prove is_made_of(unreported, comparisons)
+    prove every step: Comparison {
+      if loops.is_step_of(step, comparisons) {
+        unreported.has(step) or is_reported(findings.contradictions, pair_of(step))
+      }
+    }
+
     if loops.all_agree(unreported, tolerance) { return findings.contradictions }
 
     candidates = shortest_first(unreported, tolerance)
     if candidates.is_empty() { panic("the search finds the shortest loop that disagrees") }
     for candidate in candidates {
+      invariant are_real(findings.contradictions, comparisons, tolerance)
+
+      prove is_made_of(candidate.steps, comparisons)
       if not loops.is_disagreeing(candidate.steps, tolerance) {
         panic("the search found a real loop")
       }
@@ -75,6 +100,8 @@ type Findings { contradictions: List<Contradiction> = [], pairs: Set<RacePair> =
   claim every pair in @pairs { is_reported(@contradictions, pair) }
 
 fn Findings.add_if_new(edit self, contradiction: Contradiction) {
+  claim every kept in @contradictions { kept == contradiction or (old @contradictions).has(kept) }
+
   if contradiction.steps.all(step => @pairs.has(pair_of(step))) { return }
 
   @contradictions.push(contradiction)

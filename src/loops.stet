@@ -8,18 +8,23 @@ import ./swaps { Comparison }
 // How far one comparison may be off, in seconds per 1000 m. A loop is allowed that for each step.
 pub type Tolerance = Seconds where 0 <= it <= 86_400
 
+pub spec fn is_step_of(step: Comparison, comparisons: [Comparison]) -> Bool {
+  opaque
+  any comparison in comparisons { step.retells(comparison) }
+}
+
+pub spec fn is_made_of(steps: [Comparison], comparisons: [Comparison]) -> Bool {
+  every step in steps { is_step_of(step, comparisons) }
+}
+
 // Each comparison, followed by itself flipped.
 pub fn both_ways(comparisons: [Comparison]) -> List<Comparison> {
-  claim every comparison in comparisons {
-    result.has(comparison) and result.has(comparison.flipped())
-  }
-
-  claim every step in result { comparisons.has(step) or comparisons.has(step.flipped()) }
+  claim every step: Comparison { result.has(step) == is_step_of(step, comparisons) }
 
   comparisons.flat_map(comparison => [comparison, comparison.flipped()])
 }
 
-spec fn is_chain(steps: [Comparison]) -> Bool {
+pub spec fn is_chain(steps: [Comparison]) -> Bool {
   steps.size > 0 and every at in 1..steps.size { steps[at - 1].rival == steps[at].rower }
 }
 

@@ -22,14 +22,20 @@ pub type Tolerance = loops.Tolerance
 
 pub const default_tolerance: Tolerance = 0.5
 
-pub data Analysis {
-  tolerance: Tolerance,
-  standings: Standings,  // This also has the comparisons.
-  contradictions: List<Contradiction>,
-  skipped: List<SkippedPair>,
-  unused: List<RaceId>,  // The races that are in no comparison.
-  unranked: List<Text>,  // The rowers who raced, but are in no comparison.
+// Only `analyze` makes one, so its parts always belong together.
+pub type Analysis {
+  pub readonly tolerance: Tolerance,
+  pub readonly standings: Standings,  // This also has the comparisons.
+  pub readonly contradictions: List<Contradiction>,
+  pub readonly skipped: List<SkippedPair>,
+  pub readonly unused: List<RaceId>,  // The races that are in no comparison.
+  pub readonly unranked: List<Text>,  // The rowers who raced, but are in no comparison.
 }
+  // The contradictions are those of the comparisons that were ranked, at this tolerance. A pair of
+  // races gives one comparison, so two loops that share a pair share a comparison.
+  claim contradictions.are_real(@contradictions, @standings.comparisons, @tolerance)
+  claim contradictions.hide_none(@contradictions, @standings.comparisons, @tolerance)
+  claim pairing.has_no_pair_twice(@standings.comparisons)
 
 // Counting a race twice would give it twice the weight, and a report couldn't tell the two apart.
 pub data DuplicateRace { id: RaceId }
@@ -38,17 +44,28 @@ DuplicateRace is Shown {
   fn text(self) -> Text { "there are two races called {@id}" }
 }
 
+spec fn has_raced(results: [Race], rower: Str) -> Bool {
+  any race in results { race.first.crew.has(rower) or race.second.crew.has(rower) }
+}
+
 // Each session's races should be in the order that they were rowed, though that only decides which
 // invalid pairs are listed as skipped.
 pub fn analyze(results: [Race], tolerance: Tolerance = default_tolerance) -> Analysis {
   claim succeeds == results.all_distinct(race => race.id)
+  claim if succeeds { result.tolerance == tolerance }
 
-  // The comparisons are those of the fair pairs, each once, and every other race is named.
+  // The comparisons are those of the fair pairs, and every other race is named.
   claim if succeeds {
     pairing.all_come_from(result.standings.comparisons, results)
       and pairing.has_every_fair_pair(result.standings.comparisons, results)
-      and pairing.has_no_pair_twice(result.standings.comparisons)
       and pairing.names_the_rest(result.unused, result.standings.comparisons, results)
+  }
+
+  // Whoever raced is either ranked or named as unranked.
+  claim if succeeds {
+    every rower: Text {
+      result.unranked.has(rower) == (has_raced(results, rower) and not result.standings.has(rower))
+    }
   }
 
   var ids = Set<RaceId>(), unranked = Set<Text>()
@@ -58,6 +75,7 @@ pub fn analyze(results: [Race], tolerance: Tolerance = default_tolerance) -> Ana
     }
 
     invariant results[..at].all_distinct(earlier => earlier.id)
+    invariant every rower: Text { unranked.has(rower) == has_raced(results[..at], rower) }
 
     if not ids.add(race.id) { fail DuplicateRace { id: race.id } }
     unranked.extend(race.rowers())

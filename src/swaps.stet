@@ -165,6 +165,16 @@ pub fn Comparison.margin(self) -> Seconds {
   Seconds.units((@swing.units * 500).floor_div(@distance))
 }
 
+// Whether this is the same evidence as `other`, told from either side.
+pub spec fn Comparison.retells(self, other: Comparison) -> Bool {
+  is_same_way = @rower == other.rower and @rival == other.rival and @swing == other.swing
+  is_turned = @rower == other.rival and @rival == other.rower and @swing.units == -other.swing.units
+  @before == other.before
+    and @after == other.after
+    and @distance == other.distance
+    and (is_same_way or is_turned)
+}
+
 // The same evidence, told from the rival's side.
 pub fn Comparison.flipped(self) -> Comparison {
   claim result.rower == @rival and result.rival == @rower and result.swing.units + @swing.units == 0
