@@ -11,6 +11,15 @@ pub spec fn is_linked(comparisons: [Comparison], one: Str, other: Str) -> Bool {
     or (is_linked(rest, one, last.rival) and is_linked(rest, last.rower, other))
 }
 
+pub proof fn comparisons_link(comparisons: [Comparison]) {
+  claim every rower: Text { is_linked(comparisons, rower, rower) }
+  claim every comparison in comparisons {
+    is_linked(comparisons, comparison.rower, comparison.rival)
+  }
+
+  if comparisons.size > 0 { comparisons_link(comparisons[..comparisons.size - 1]) }
+}
+
 pub spec fn is_compared(comparisons: [Comparison], rower: Str) -> Bool {
   any comparison in comparisons { comparison.rower == rower or comparison.rival == rower }
 }

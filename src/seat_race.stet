@@ -1,5 +1,7 @@
 // Estimates rowers' relative speeds from seat races. This is the library's entry point: make each
 // race with `Race.new`, and pass them all to `analyze`. Nothing in the library uses a port.
+part proofs/seat_race
+
 import ./chains
 import ./contradictions
 import ./groups
@@ -94,8 +96,21 @@ pub fn analyze(results: [Race], tolerance: Tolerance = default_tolerance) -> Ana
   }
 }
 
+// Whether any loop that disagrees, reported or not, passes through one of the group's rowers.
+spec fn Analysis.has_bad_loop(self, group: Group) -> Bool {
+  any path: List<Comparison> {
+    loops.disagrees(path, @tolerance)
+      and loops.is_made_of(path, @standings.comparisons)
+      and any step in path { group.has(step.rower) }
+  }
+}
+
 // Whether the group's standings rest on comparisons that contradict each other.
 pub fn Analysis.is_disputed(self, group: Group) -> Bool {
+  claim if @standings.groups.has(group) { result == @has_bad_loop(group) } by {
+    bad_loops_are_reported(self, group)
+  }
+
   @contradictions.any(found => found.steps.any(step => group.has(step.rower)))
 }
 
