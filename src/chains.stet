@@ -4,9 +4,33 @@ import ./groups
 import ./loops
 import ./swaps { Comparison }
 
+// Whether the steps go from `rower` to `rival`, each starting where the one before it ended.
+pub spec fn leads(steps: [Comparison], rower: Str, rival: Str) -> Bool {
+  if steps.size == 0 { return rower == rival }
+  loops.is_chain(steps) and steps[0].rower == rower and steps[steps.size - 1].rival == rival
+}
+
+fn is_leading(steps: [Comparison], rower: Str, rival: Str) -> Bool {
+  claim result == leads(steps, rower, rival)
+
+  var reached = rower
+  for at, step in steps {
+    invariant leads(steps[..at], rower, reached)
+
+    if step.rower != reached { return false }
+    reached = step.rival
+  }
+
+  reached == rival
+}
+
 // Returns a chain with the fewest steps from `rower` to `rival`, in which each step's rival is the
 // next one's rower. Returns none if there's no chain, or if either rower is in no comparison.
 pub fn shortest(comparisons: [Comparison], rower: Str, rival: Str) -> List<Comparison>? {
+  claim if result is some(chain) {
+    leads(chain, rower, rival) and loops.is_made_of(chain, comparisons)
+  }
+
   var numbers = Map<Text, Size>()
   for number, name in groups.compared_rowers(comparisons) { numbers[name] = number }
 
@@ -15,5 +39,7 @@ pub fn shortest(comparisons: [Comparison], rower: Str, rival: Str) -> List<Compa
   network = graph.Network.from_edges(numbers.size, edges) else panic("every rower has a number")
   costs = List.filled(steps.size, u32(1))
   path = try network.shortest_path(try numbers.get(rower), try numbers.get(rival), costs)
-  path.edges.map(edge => steps[edge])
+  chain = path.edges.map(edge => steps[edge])
+  if not is_leading(chain, rower, rival) { panic("the search found a real chain") }
+  chain
 }

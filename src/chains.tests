@@ -26,3 +26,14 @@ test "there's a chain exactly when there's a margin" (
 
   expect reached == other.name
 }
+
+test "no chain has fewer steps" (outcomes: List<Outcome>, one: Rower, other: Rower) {
+  evidence = comparisons_of(outcomes)
+  chain = shortest(evidence, one.name, other.name) else return
+  var reached: List<Text> = [one.name]
+  for _ in chain {
+    expect not reached.has(other.name)
+    nearby = evidence.filter(found => reached.has(found.rower) or reached.has(found.rival))
+    reached.append(nearby.flat_map(found => [found.rower, found.rival]))
+  }
+}

@@ -125,6 +125,18 @@ pub fn Analysis.estimate(self, rower: Str, rival: Str) -> Estimate? {
       and @standings.has(rival)
       and groups.is_linked(@standings.comparisons, rower, rival))
 
+  claim if result is some(estimate) {
+    @standings.margin(rower, rival) == estimate.margin
+      and chains.leads(estimate.chain, rower, rival)
+      and loops.is_made_of(estimate.chain, @standings.comparisons)
+  }
+
+  claim if result is some(estimate) {
+    every group in @standings.groups {
+      if group.has(rower) { estimate.is_disputed == @has_bad_loop(group) }
+    }
+  }
+
   margin = try @standings.margin(rower, rival)
   chain = chains.shortest(@standings.comparisons, rower, rival) else panic("the rowers are linked")
   is_disputed = @standings.groups.any(group => group.has(rower) and @is_disputed(group))
