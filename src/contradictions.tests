@@ -1,4 +1,4 @@
-import ./fixtures { Outcome, beats, comparisons_of }
+import ./fixtures { Outcome, beats, comparisons_of, parts_per_microsecond, unrounded_margin }
 
 // Each loop as its rowers, in order.
 fn rounds(comparisons: [Comparison], tolerance: Tolerance) -> List<Text> {
@@ -37,8 +37,8 @@ fn every_bad_loop(
 ) -> List<List<Comparison>> {
   end = path[path.size - 1].rival
   if end == path[0].rower {
-    swing = path.sum(step => step.swing)
-    return if swing > tolerance * 2 * path.size { [copy path] } else { [] }
+    allowed = tolerance.units * parts_per_microsecond * path.size
+    return if path.sum(step => unrounded_margin(step)) > allowed { [copy path] } else { [] }
   }
 
   steps

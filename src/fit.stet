@@ -17,14 +17,25 @@ pub fn speeds(rowers: [Text], comparisons: [Comparison]) -> List<Seconds> {
   for comparison in comparisons {
     rower = numbers.get(comparison.rower) else continue
     rival = numbers.get(comparison.rival) else panic("a group has both ends of its comparisons")
-    margin = F64(comparison.margin().units)
+    margin = float_margin(comparison)
     equations[rower].add_margin(rower, rival, margin)
     equations[rival].add_margin(rival, rower, -margin)
   }
 
-  solve(equations).map(microseconds => {
-    Seconds.units(microseconds.round().to_int() else panic("a linked group has one best fit"))
+  // Standings show the time behind the fastest rower, so that's what is rounded.
+  solved = solve(equations)
+  fastest = solved.max() else return []
+  behind = solved.map(speed => {
+    Seconds.units((fastest - speed).round().to_int() else panic("a linked group has one best fit"))
   })
+
+  behind.map(own => behind[0] - own)
+}
+
+// In microseconds. `Comparison.margin` rounds down, and those errors would add up along a chain,
+// so that two rowers who are level could get different places.
+fn float_margin(comparison: Comparison) -> F64 {
+  F64(comparison.swing.units) * 500.0 / F64(comparison.distance)
 }
 
 // The sum of each weight times that rower's speed equals the total.

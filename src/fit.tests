@@ -1,4 +1,6 @@
-import ./fixtures { Outcome, Rower, Tenths, beats, comparisons_of }
+import ./fixtures {
+  Outcome, Rower, Tenths, beats, comparisons_of, parts_per_microsecond, unrounded_margin,
+}
 import ./groups
 
 test "margins add up along a chain" {
@@ -35,11 +37,13 @@ test "results that agree give back the true speeds" (
   }
 }
 
-fn squared_error(rowers: [Text], found: [Seconds], evidence: [Comparison]) -> Int {
+fn squared_error(rowers: [Text], found: [Seconds], evidence: [Comparison]) -> i128 {
   evidence.sum(comparison => {
     rower = rowers.find(comparison.rower) else return 0
     rival = rowers.find(comparison.rival) else panic("a group has both ends")
-    (found[rower] - found[rival] - comparison.margin()).units.pow(2)
+    estimate = (found[rower] - found[rival]).units * parts_per_microsecond
+    error = i128(estimate - unrounded_margin(comparison))
+    error * error
   })
 }
 

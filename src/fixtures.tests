@@ -25,27 +25,47 @@ pub fn race(
   )
 }
 
-// A comparison over 1000 m that finds `rower` faster by `margin`, in a session of its own.
-pub fn beats(rower: Str, rival: Str, margin: Seconds) -> Comparison {
-  session = "{rower} beats {rival} by {margin}"
+// A comparison that finds `rower` faster by `margin` over the distance, in a session of its own.
+pub fn beats(rower: Str, rival: Str, margin: Seconds, distance: Meters = 1000) -> Comparison {
+  session = "{rower} beats {rival} by {margin} over {distance}"
   Comparison {
     before: RaceId { session, name: "1" },
     after: RaceId { session, name: "2" },
     rower,
     rival,
     swing: margin * 2,
-    distance: 1000,
+    distance,
   }
 }
 
 // For generated tests. With so few rowers, repeats and loops are common.
 pub type Rower = ann | bea | cat | dee | eve | fay
 pub type Tenths = Int where -40 <= it <= 40
-pub data Outcome { rower: Rower, rival: Rower, tenths: Tenths }
+pub data Outcome { rower: Rower, rival: Rower, tenths: Tenths, course: Course }
+
+// Over 750, 1500 and 1750 m, most margins have to be rounded.
+pub table Course | meters: Meters {
+  m1000          | 1000
+  m500           | 500
+  m750           | 750
+  m1500          | 1500
+  m1750          | 1750
+  m2000          | 2000
+}
+
+// Every course divides 42,000 m, so a margin is a whole number of 84ths of a microsecond.
+pub const parts_per_microsecond = 84
+
+pub fn unrounded_margin(comparison: Comparison) -> Int {
+  require 42_000 % comparison.distance == 0
+
+  comparison.swing.units * (42_000 / comparison.distance)
+}
 
 // Leaves out a rower against themselves, which no pair of races can give.
 pub fn comparisons_of(outcomes: [Outcome]) -> List<Comparison> {
   outcomes.filter(outcome => outcome.rower != outcome.rival).map(outcome => {
-    beats(outcome.rower.name, outcome.rival.name, Seconds.units(outcome.tenths * 100_000))
+    margin = Seconds.units(outcome.tenths * 100_000)
+    beats(outcome.rower.name, outcome.rival.name, margin, outcome.course.meters)
   })
 }

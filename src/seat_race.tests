@@ -1,4 +1,4 @@
-import ./fixtures { Tenths, race }
+import ./fixtures { Course, Tenths, race }
 
 test "no races give an empty analysis" {
   analysis = analyze([])
@@ -70,6 +70,36 @@ test "a simulated practice reveals the true speeds, whatever the hulls and the w
     for other in 0..6 {
       margin = analysis.standings.margin("{one}", "{other}") else continue
       expect margin.units == (speeds[one] - speeds[other]) * 100_000
+    }
+  }
+}
+
+data Outing { course: Course, hull: Tenths, wind: Tenths, rower: Index, rival: Index }
+type Index = Int where 0 <= it < 6
+
+// Each outing is two races of singles, in which a rower's speed counts for more on a longer course.
+test "outings over different distances reveal the true speeds" (
+  speeds: [Tenths; 6],
+  outings: List<Outing>,
+) {
+  var results = List<Race>()
+  for at, Outing { course, hull, wind, rower, rival } in outings {
+    if rower == rival { continue }
+    for name, (blue, red) in [(rower, rival), (rival, rower)] {
+      start = 200_000_000 + name * wind * 100_000
+      blue_time = Seconds.units(start + hull * 100_000 - speeds[blue] * 100 * course.meters)
+      red_time = Seconds.units(start - speeds[red] * 100 * course.meters)
+      results.push(race("{name}", "{blue}", blue_time, "{red}", red_time, "{at}", course.meters))
+    }
+  }
+
+  analysis = analyze(results, tolerance: 0)
+  expect analysis.contradictions.is_empty() and analysis.unranked.is_empty()
+  for one in 0..6 {
+    for other in 0..6 {
+      estimate = analysis.estimate("{one}", "{other}") else continue
+      expect estimate.margin.units == (speeds[one] - speeds[other]) * 100_000
+      expect estimate.chain.sum(step => step.margin()) == estimate.margin
     }
   }
 }

@@ -77,3 +77,44 @@ test "the check passes a long chain of the largest margins, with many repeats" (
 
   expect rank(evidence).groups.size == 1
 }
+
+type Ability = Int where 0 <= it <= 6
+type Laps = Int where 1 <= it <= 7
+
+// Each point of ability is worth half a millisecond on a lap of 300 m. Over 1000 m, that's a sixth
+// of a hundredth, so margins are rounded, and some rowers are just between two hundredths.
+test "results that agree give the true margins to a microsecond, and equal rowers are level" (
+  abilities: [Ability; 6],
+  pairs: List<(Rower, Rower, Laps)>,
+) {
+  evidence = pairs.filter(((one, other, _)) => one != other).map(((one, other, laps)) => {
+    lead = abilities[Int(one)] - abilities[Int(other)]
+    beats(one.name, other.name, Seconds.units(lead * 500 * laps), 300 * laps)
+  })
+
+  standings = rank(evidence)
+  for one in Rower.all {
+    for other in Rower.all {
+      margin = standings.margin(one.name, other.name) else continue
+      lead = abilities[Int(one)] - abilities[Int(other)]
+      expect (3 * margin.units - 5000 * lead).abs() <= 3
+      if lead == 0 { expect margin == 0 }
+    }
+  }
+}
+
+test "rowers who are exactly level share a place, though their margins were rounded" {
+  // Dee and Eve are both 0.335 behind Ann, by a third and a six-hundredth of a second for Eve.
+  standings = rank([
+    beats("Ann", "Dee", 0.335),
+    beats("Ann", "Bea", 0.5, 1500),
+    beats("Bea", "Eve", 0.0025, 1500),
+  ])
+
+  expect tables(standings) == ["1 Ann 0.00, 2 Bea 0.33, 3 Dee 0.34, 3 Eve 0.34"]
+}
+
+test "a time behind the fastest rower is only rounded once" {
+  standings = rank([beats("Bea", "Ann", 0.000001, 2000), beats("Bea", "Cat", 0.005)])
+  expect standings.margin("Bea", "Cat") == 0.005
+}
