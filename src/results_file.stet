@@ -17,10 +17,36 @@ type Column = session | race | distance | boat | time | crew
 
 type Row { line: Int, id: RaceId, distance: Meters, boat: Boat }
 
+// Whether each row is a boat of one race, and each race is just what its two rows say.
+spec fn accounts_for(races: [Race], rows: [Row]) -> Bool {
+  races.all_distinct(race => race.id)
+    and (every row in rows {
+      any race in races { race.id == row.id }
+    })
+    and every race in races { is_race_of(race, rows.filter(row => row.id == race.id)) }
+}
+
+spec fn is_race_of(race: Race, rows: [Row]) -> Bool {
+  rows.size == 2
+    and race.is_between(rows[0].boat, rows[1].boat)
+    and every row in rows { row.id == race.id and row.distance == race.distance }
+}
+
 // Returns the races in the order that they first appear, or fails with a Mistake.
 pub fn parse(text: Str) -> List<Race> {
+  claim if succeeds { read_rows(text) returns rows and accounts_for(result, rows) }
+
   rows = read_rows(text) catch csv.ParseError(e) {
     fail Mistake { line: e.line, message: "{e.kind.message()}" }
+  }
+
+  races_of(rows)
+}
+
+fn races_of(rows: [Row]) -> List<Race> {
+  claim if succeeds { accounts_for(result, rows) }
+  claim if fails Mistake { line, .. } {
+    any row in rows { row.line == line }
   }
 
   rows.group_by(row => row.id).map((_, boats) => race_of(boats))
@@ -111,6 +137,12 @@ fn parse_time(text: Str) -> FinishTime? {
 }
 
 fn race_of(rows: [Row]) -> Race {
+  proved require every row in rows { row.id == rows[0].id }
+  claim if succeeds { is_race_of(result, rows) }
+  claim if fails Mistake { line, .. } {
+    any row in rows { row.line == line }
+  }
+
   last = rows.last() else panic("a race has a row")
   [one, other] = rows else fail Mistake {
     line: last.line,

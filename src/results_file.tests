@@ -1,3 +1,4 @@
+import random
 import ./fixtures { race }
 
 const header = "session,race,distance,boat,time,crew\n"
@@ -91,3 +92,101 @@ test "a mistake is refused with its line" {
 }
 
 test "any time is read or refused without a panic" (text: Text) { _ = parse_time(text) }
+
+// What follows writes races out as a coach might, and expects to read the same races back.
+
+// Among them they have every separator, a quote, a space and letters that aren't ASCII.
+const names: List<Text> = [
+  "Ann Lee", "Zoë", "Smith, J", "a;b", "x|y", "Jo \"Stroke\" Ng", "7", "李",
+]
+
+type Microseconds = Int where 1 <= it <= 86_400_000_000
+type CrewSize = Int where 1 <= it <= 4
+data Entry { distance: Meters, times: [Microseconds; 2], crew_sizes: [CrewSize; 2] }
+
+table Separator | char: csv.Separator {
+  comma         | ','
+  semicolon     | ';'
+  tab           | '\t'
+  bar           | '|'
+}
+
+data Layout { separator: Separator, line_ending: csv.LineEnding, extra_columns: List<Extra> }
+type Extra = notes | wind | unnamed
+
+fn drawn_races(entries: [Entry], edit rng: random.Rng) -> List<Race> {
+  var races = List<Race>()
+  for at, entry in entries {
+    var rowers = copy names, hulls = copy names
+    rng.shuffle(edit rowers)
+    rng.shuffle(edit hulls)
+    boats = List.filled_by(2, side => Boat {
+      name: hulls[side],
+      crew: copy rowers[4 * side..4 * side + entry.crew_sizes[side]],
+      time: Seconds.units(entry.times[side]),
+    })
+
+    id = RaceId { session: names[at % 3], name: "{at / 3}" }
+    races.push(Race(id, entry.distance, boats[0], boats[1]))
+  }
+
+  races
+}
+
+fn written_time(time: Seconds, edit rng: random.Rng) -> Text {
+  minutes = time.units / 60_000_000
+  seconds = Seconds.units(time.units % 60_000_000).text()
+  match rng.below(3) {
+    0 => time.text().without_trailing_zeros()
+    1 => "{minutes}:{seconds.pad_start(9, '0')}"
+    else => "{minutes / 60}:{(minutes % 60).zero_pad(2)}:{seconds}"
+  }
+}
+
+fn written_cell(heading: Str, race: Race, boat: Boat, edit rng: random.Rng) -> Text {
+  match heading {
+    "session" => race.id.session
+    "race" => race.id.name
+    "distance" => if rng.below(2) == 0 { "{race.distance}" } else { " {race.distance} m" }
+    "boat" => boat.name
+    "time" => written_time(boat.time, edit rng)
+    "crew" => boat.crew.join(if rng.below(2) == 0 { "/" } else { " / " })
+    else => ["", "calm", "gusty, then; calm", "restarted\nafter a crab"][rng.below(4)]
+  }
+}
+
+// The columns are in any order, and each race's second row is anywhere after its first.
+fn written_file(races: [Race], layout: Layout, edit rng: random.Rng) -> Text {
+  var headings = Column.all.map(column => "{column.name}")
+  for extra in layout.extra_columns.first_items(4) {
+    headings.push_unique(if extra is :unnamed { "" } else { extra.name })
+  }
+
+  rng.shuffle(edit headings)
+  var rows = List<List<Text>>()
+  for race in reverse races {
+    var boats = [race.first, race.second]
+    rng.shuffle(edit boats)
+    at = rng.below(rows.size + 1)
+    rows.insert(at, headings.map(heading => written_cell(heading, race, boats[1], edit rng)))
+    rows.insert(0, headings.map(heading => written_cell(heading, race, boats[0], edit rng)))
+  }
+
+  rows.insert(0, headings)
+  var text = ""
+  for row in rows {
+    csv.add_exact_row(edit text, row, layout.separator.char, layout.line_ending)
+  }
+
+  text
+}
+
+test "a file is read back as the races that it was written from" (
+  entries: List<Entry>,
+  layout: Layout,
+  seed: u64,
+) {
+  var rng = random.new(seed)
+  races = drawn_races(entries, edit rng)
+  expect parse(written_file(races, layout, edit rng)) == races
+}
