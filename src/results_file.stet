@@ -114,7 +114,7 @@ pub fn find_name(names: [Text], typed: Str) -> Text? {
   try names.first_where(name => unicode.name_key(name) == key)
 }
 
-fn tidy_name(typed: Str) -> Text { unicode.trim(typed).words().list().join(" ") }
+fn tidy_name(typed: Str) -> Text { unicode.words(typed).join(" ") }
 
 fn parse_distance(text: Str) -> Meters? { Meters.of(try text.trim_suffix("m").trim().to_int()) }
 

@@ -44,6 +44,13 @@ test "names keep their first spelling, whatever their case and spacing" {
   expect second.rowers() == ["Bea", "Zoë Lee"]
 }
 
+test "any kind of space in a name is just a space" {
+  typed = each("Ann\u{a0}Lee", "Ann\tLee", "Ann \u{2009}Lee", "\u{3000}Ann\u{202f}Lee\u{a0}")
+  text = "{header}Mon,1,1000,Blue,200,Ann Lee\nMon,1,1000,Red,200,{typed}\n"
+  expect mistake_in(text) == "line 3: in Mon #1, Ann Lee is in two seats at once"
+  expect find_name(["Bea", "Ann Lee"], typed) == "Ann Lee"
+}
+
 test "times" {
   expect parse_time("201.4") == 201.4 and parse_time("3:21.4") == 201.4
   expect parse_time("0:03:21.400") == 201.4 and parse_time("75:00") == 4500
