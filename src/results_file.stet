@@ -15,6 +15,9 @@ Mistake is Shown {
 
 type Column = session | race | distance | boat | time | crew
 
+// A row as it was typed, and the number of the line that it starts on.
+type Line { number: Int, cells: List<Text> }
+
 type Row { line: Int, id: RaceId, distance: Meters, boat: Boat }
 
 // Whether each row is a boat of one race, and each race is just what its two rows say.
@@ -34,13 +37,9 @@ spec fn is_race_of(race: Race, rows: [Row]) -> Bool {
 
 // Returns the races in the order that they first appear, or fails with a Mistake.
 pub fn parse(text: Str) -> List<Race> {
-  claim if succeeds { read_rows(text) returns rows and accounts_for(result, rows) }
+  claim if succeeds { accounts_for(result, rows_of(read_lines(text))) }
 
-  rows = read_rows(text) catch csv.ParseError(e) {
-    fail Mistake { line: e.line, message: "{e.kind.message()}" }
-  }
-
-  races_of(rows)
+  races_of(rows_of(read_lines(text)))
 }
 
 fn races_of(rows: [Row]) -> List<Race> {
@@ -52,38 +51,95 @@ fn races_of(rows: [Row]) -> List<Race> {
   rows.group_by(row => row.id).map((_, boats) => race_of(boats))
 }
 
-fn read_rows(text: Str) -> List<Row> {
-  var reader = csv.named_reader(text, csv.guess_separator(text))
-  reader.rename_columns(name => unicode.name_key(name))
-  if Column.all.first_where(column => not reader.names.has(column.name)) is some(missing) {
-    fail Mistake { line: reader.line, message: "the header has no {missing.name} column" }
-  }
+// Returns the lines that aren't blank, starting with the header.
+fn read_lines(text: Str) -> List<Line> {
+  var reader = csv.reader(text, separator_of(text)), lines = List<Line>()
+  loop {
+    line = next_line(edit reader) catch e {
+      fail Mistake { line: e.line, message: "{e.kind.message()}" }
+    }
 
-  var rows = List<Row>(), spellings = Spellings {}
-  while reader.next() {
-    // A spreadsheet saves an empty row as a line of commas.
-    if not reader.row.all(cell => cell.is_blank()) { rows.push(read_row(reader, edit spellings)) }
+    lines.push(line else return lines)
   }
-
-  rows
 }
 
-fn read_row(reader: csv.Reader, edit spellings: Spellings) -> Row {
-  line = reader.line
-  id = RaceId {
-    session: spellings.of(:session, cell(reader, :session)),
-    name: spellings.of(:race, cell(reader, :race)),
+fn next_line(edit reader: csv.Reader) -> Line? {
+  while reader.next() {
+    // A spreadsheet saves an empty row as a line of commas.
+    if reader.row.all(cell => cell.is_blank()) { continue }
+    return Line { number: reader.line, cells: reader.row }
   }
 
-  distance = parse_distance(cell(reader, :distance))
+  none
+}
+
+const separators: List<csv.Separator> = [',', ';', '\t', '|']
+
+// The one that finds the most of the six columns in the header.
+fn separator_of(text: Str) -> csv.Separator {
+  separators.max_by(separator => {
+    var reader = csv.reader(text, separator)
+    header = (next_line(edit reader) catch _ { none }) else return 0
+    Column.all.count(column => header.cells.any(heading => column.has_heading(heading)))
+  }) else panic("there are separators")
+}
+
+fn Column.has_heading(self, heading: Str) -> Bool { unicode.name_key(heading) == @name }
+
+// `positions` says where each Column is in a line of `width` cells.
+type Header { positions: List<Size>, width: Size }
+
+fn read_header(line: Line) -> Header {
+  positions: List<Size> = Column.all.map(column => {
+    position = line.cells.find_where(heading => column.has_heading(heading))
+      else fail Mistake { line: line.number, message: "the header has no {column.name} column" }
+    if line.cells.count(heading => column.has_heading(heading)) > 1 {
+      fail Mistake {
+        line: line.number,
+        message: "the header has more than one {column.name} column",
+      }
+    }
+
+    position
+  })
+
+  Header { positions, width: line.cells.size }
+}
+
+fn rows_of(lines: [Line]) -> List<Row> {
+  // No line after the header is passed over.
+  claim if succeeds {
+    result.size == lines.size - 1 and every at, row in result { row.line == lines[at + 1].number }
+  }
+
+  header = read_header(lines.first() else Line { number: 1, cells: [] })
+  var spellings = Spellings {}
+  lines[1..].map(line => read_row(header, line, edit spellings))
+}
+
+fn read_row(header: Header, typed: Line, edit spellings: Spellings) -> Row {
+  claim if succeeds { result.line == typed.number }
+  claim if fails Mistake { line, .. } { line == typed.number }
+
+  line = typed.number
+  if typed.cells.size != header.width {
+    fail Mistake { line, message: "a row has a different number of cells than the header" }
+  }
+
+  id = RaceId {
+    session: spellings.of(:session, header.cell(typed, :session)),
+    name: spellings.of(:race, header.cell(typed, :race)),
+  }
+
+  distance = parse_distance(header.cell(typed, :distance))
     else fail Mistake { line, message: "the distance should be whole meters, such as 1000" }
-  name = spellings.of(:boat, cell(reader, :boat))
-  time = parse_time(cell(reader, :time)) else fail Mistake {
+  name = spellings.of(:boat, header.cell(typed, :boat))
+  time = parse_time(header.cell(typed, :time)) else fail Mistake {
     line,
     message: "the time should look like 3:21.4 or 201.4, and be above 0 and at most 24 hours",
   }
 
-  crew = cell(reader, :crew).split('/').map(rower => spellings.of(:crew, rower))
+  crew = header.cell(typed, :crew).split('/').map(rower => spellings.of(:crew, rower))
   if crew.has("") {
     fail Mistake { line, message: "the crew has a seat with no name" }
   }
@@ -91,10 +147,10 @@ fn read_row(reader: csv.Reader, edit spellings: Spellings) -> Row {
   Row { line, id, distance, boat: Boat { name, crew, time } }
 }
 
-fn cell(reader: csv.Reader, column: Column) -> Str {
-  text = unicode.trim(reader.get(column.name) else panic("the header has every column"))
+fn Header.cell(self, line: Line, column: Column) -> Str {
+  text = unicode.trim(line.cells[@positions[Int(column)]])
   if text.is_empty() {
-    fail Mistake { line: reader.line, message: "the {column.name} is blank" }
+    fail Mistake { line: line.number, message: "the {column.name} is blank" }
   }
 
   text

@@ -32,6 +32,16 @@ test "a spreadsheet's habits are accepted" {
   expect parse(text) == [race("1", "Ann", 200, "Bea", 201)]
 }
 
+test "blank rows and other columns are ignored, whatever their shape" {
+  text = each(
+    ",,,,,\n{header}Mon,1,1000,Blue,200,Ann\n  \n,,\nMon,1,1000,Red,201,Bea\n",
+    "session;race;distance;boat;time;crew\n \nMon;1;1000;Blue;200;Ann\nMon;1;1000;Red;201;Bea\n",
+    "note,Note,{header}a,b,Mon,1,1000,Blue,200,Ann\na,b,Mon,1,1000,Red,201,Bea\n",
+    "a;b;c;d;e;f;g;h,{header}a;b,Mon,1,1000,Blue,200,Ann\na;b,Mon,1,1000,Red,201,Bea\n",
+  )
+  expect parse(text) == [race("1", "Ann", 200, "Bea", 201)]
+}
+
 test "names keep their first spelling, whatever their case and spacing" {
   text = """
     {header}Mon,1,1000,Blue,200,Zoë Lee
@@ -81,6 +91,10 @@ test "times" {
 test "a mistake is refused with its line" {
   expect mistake_in("") == "line 1: the header has no session column"
   expect mistake_in("session,race,distance,boat,crew\n") == "line 1: the header has no time column"
+  expect mistake_in("Time,{header}") == "line 1: the header has more than one time column"
+  expect mistake_in("\nsession;race;boat\n") == "line 2: the header has no distance column"
+  expect mistake_in_row("Mon,1,1000,Red,200")
+    == "line 3: a row has a different number of cells than the header"
   expect mistake_in_row("") == "line 2: Mon #1 has 1 boat, and a race needs 2"
   expect mistake_in_row("Mon,1,1000,Red,200,Bea\nMon,1,1000,Teal,200,Cat")
     == "line 4: Mon #1 has 3 boats, and a race needs 2"
@@ -119,7 +133,13 @@ table Separator | char: csv.Separator {
 }
 
 data Layout { separator: Separator, line_ending: csv.LineEnding, extra_columns: List<Extra> }
-type Extra = notes | wind | unnamed
+
+table Extra  | heading: Str {
+  notes      | "notes"
+  unnamed    | ""
+  commas     | "rate, by quarter: 1, 2, 3, 4, finish, mean, best, worst, target"
+  semicolons | "a;b;c;d;e;f;g;h;i;j;k"
+}
 
 fn drawn_races(entries: [Entry], edit rng: random.Rng) -> List<Race> {
   var races = List<Race>()
@@ -165,9 +185,7 @@ fn written_cell(heading: Str, race: Race, boat: Boat, edit rng: random.Rng) -> T
 // The columns are in any order, and each race's second row is anywhere after its first.
 fn written_file(races: [Race], layout: Layout, edit rng: random.Rng) -> Text {
   var headings = Column.all.map(column => "{column.name}")
-  for extra in layout.extra_columns.first_items(4) {
-    headings.push_unique(if extra is :unnamed { "" } else { extra.name })
-  }
+  for extra in layout.extra_columns.first_items(4) { headings.push(extra.heading) }
 
   rng.shuffle(edit headings)
   var rows = List<List<Text>>()
@@ -180,6 +198,11 @@ fn written_file(races: [Race], layout: Layout, edit rng: random.Rng) -> Text {
   }
 
   rows.insert(0, headings)
+  for _ in 0..rng.below(3) {
+    blank = List<Text>.filled(1 + rng.below(12), ["", " ", "\u{a0}"][rng.below(3)])
+    rows.insert(rng.below(rows.size + 1), blank)
+  }
+
   var text = ""
   for row in rows {
     csv.add_exact_row(edit text, row, layout.separator.char, layout.line_ending)
