@@ -53,14 +53,34 @@ fn races_of(rows: [Row]) -> List<Race> {
 
 // Returns the lines that aren't blank, starting with the header.
 fn read_lines(text: Str) -> List<Line> {
-  var reader = csv.reader(text, separator_of(text)), lines = List<Line>()
+  separator = separator_of(text)
+  var reader = csv.reader(text, separator), lines = List<Line>()
   loop {
-    line = next_line(edit reader) catch e {
+    next = next_line(edit reader) catch e {
       fail Mistake { line: e.line, message: "{e.kind.message()}" }
     }
 
-    lines.push(line else return lines)
+    line = next else return lines
+    if line.has_runaway_quote(separator) {
+      fail Mistake { line: line.number, message: "a quote here runs on into the rows below" }
+    }
+
+    lines.push(line)
   }
+}
+
+// To CSV, two ditto marks in a column are one quoted cell, which hides the races between them. Such
+// a cell starts with the rest of its own row, and ends with the first cells of another.
+fn Line.has_runaway_quote(self, separator: csv.Separator) -> Bool {
+  for column, cell in @cells {
+    end = cell.cut_last('\n').1 else continue
+    start = cell.cut('\n').0
+    cells_after = start.bytes.count(byte => byte == separator)
+    cells_before = end.bytes.count(byte => byte == separator)
+    if cells_before == column and cells_after == @cells.size - 1 - column { return true }
+  }
+
+  false
 }
 
 fn next_line(edit reader: csv.Reader) -> Line? {

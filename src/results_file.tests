@@ -112,6 +112,30 @@ test "a mistake is refused with its line" {
   expect mistake_in_row("Mon,1,1000,Red,200,Bea,Cat").starts_with("line 3: ")
 }
 
+test "two ditto marks can't make the race between them vanish" {
+  text = """
+    session,race,distance,boat,time,crew,notes
+    Mon,1,1000,Blue,200,Ann,calm
+    Mon,1,1000,Red,201,Bea,"
+    Mon,2,1000,Blue,200,Bea,windy
+    Mon,2,1000,Red,201,Ann,"
+    """
+  expect mistake_in(text) == "line 3: a quote here runs on into the rows below"
+}
+
+test "two ditto marks are refused in any column and any two rows" {
+  var rows = List.filled(5, ["Mon", "1", "1000", "Blue", "200", "Ann", "calm"])
+  rows[0] = ["session", "race", "distance", "boat", "time", "crew", "notes"]
+  column = each(0..7)
+  upper = each(1..4)
+  lower = each(upper + 1..5)
+  rows[upper][column] = "\""
+  rows[lower][column] = "\""
+  separator = each(",", ";")
+  text = rows.map(row => row.join(separator)).join(each("\n", "\r\n"))
+  expect mistake_in(text) == "line {upper + 1}: a quote here runs on into the rows below"
+}
+
 test "any time is read or refused without a panic" (text: Text) { _ = parse_time(text) }
 
 // What follows writes races out as a coach might, and expects to read the same races back.
