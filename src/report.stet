@@ -95,9 +95,9 @@ fn contradiction_sections(analysis: Analysis) -> List<Text> {
   var sections = List<Text>()
   sections.push("{verdict} at a tolerance of {exact(analysis.tolerance)} for each comparison.\n")
   for at, contradiction in found {
-    allowed = exact(analysis.tolerance * contradiction.steps.size)
-    error = seconds(contradiction.disagreement())
-    title = "Loop {at + 1} is out by {error}, which is more than the {allowed} allowed"
+    allowed = analysis.tolerance * contradiction.steps.size
+    error = seconds_above(contradiction.disagreement(), allowed)
+    title = "Loop {at + 1} is out by {error}, which is more than the {exact(allowed)} allowed"
     sections.push(section(title, contradiction.steps.map(step => step_row(step))))
   }
 
@@ -136,6 +136,11 @@ fn step_row(step: Comparison) -> List<Text> {
 fn pair_name(before: RaceId, after: RaceId) -> Text { "{before} and #{after.name}" }
 
 fn seconds(value: Seconds) -> Text { to_hundredths(value).text() }
+
+// To the hundredth, unless that would hide that the value is above the limit.
+fn seconds_above(value: Seconds, limit: Seconds) -> Text {
+  if to_hundredths(value).units * 10_000 > limit.units { seconds(value) } else { exact(value) }
+}
 
 fn exact(value: Seconds) -> Text { value.text().without_trailing_zeros() }
 

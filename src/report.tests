@@ -1,4 +1,5 @@
-import ./fixtures { race }
+import ./fixtures { Outcome, Rower, race }
+import ./seat_race { Race }
 
 test "a report with nothing valid says why" {
   analysis =
@@ -87,4 +88,92 @@ test "a name can't send escapes to the terminal" {
   ])
   expect not full(analysis).contains("\u{1b}")
   expect not head_to_head(analysis, evil, "Bea").contains("\u{1b}")
+}
+
+test "a loop that only just disagrees isn't shown as within what's allowed" {
+  analysis = seat_race.analyze([
+    race("1", "Ann", 300, "Bea", 300, distance: 1500),
+    race("2", "Bea", 300, "Ann", 300, distance: 1500),
+    race("3", "Ann", 300, "Bea", 303.01, distance: 1500),
+  ])
+  expect full(analysis).contains("Loop 1 is out by 1.003333, which is more than the 1 allowed\n")
+}
+
+// Each outcome is a session of singles. Its second race is only rowed if the flag is set.
+type Season = List<(Outcome, Bool)> where it.size <= 12
+
+fn races_of(season: Season) -> List<Race> {
+  var races = List<Race>()
+  for at, (Outcome { rower, rival, tenths, course }, is_swapped) in season {
+    if rower == rival { continue }
+    time = Seconds.units((2000 + tenths) * 100_000)
+    races.push(race("1", rower.name, 200, rival.name, time, "s{at}", course.meters))
+    if is_swapped {
+      races.push(race("2", rival.name, time, rower.name, 200, "s{at}", course.meters))
+    }
+  }
+
+  races
+}
+
+// The rows under a heading, with single spaces between their words.
+fn rows_under(text: Str, heading: Str) -> List<Text> {
+  found = text.split_text("\n\n").first_where(part => part.starts_with(heading)) else return []
+  found.lines()[1..].map(line => line.words().list().join(" "))
+}
+
+test "the report shows each table, loop and unused race of the analysis" (season: Season) {
+  analysis = seat_race.analyze(races_of(season))
+  text = full(analysis)
+  for at, group in analysis.standings.groups {
+    rows = rows_under(text, "Group {at + 1}")[1..]
+    expect text.contains("Group {at + 1} (in dispute") == analysis.is_disputed(group)
+    expect rows.size == group.standings.size
+
+    var place = 1
+    for position, standing in group.standings {
+      behind = to_hundredths(standing.behind)
+      if position > 0 {
+        above = group.standings[position - 1]
+        if to_hundredths(above.behind) < behind {
+          place = position + 1
+        } else {
+          expect above.rower < standing.rower
+        }
+      }
+
+      expect rows[position].starts_with("{place} {standing.rower} {behind} ")
+    }
+  }
+
+  for at, contradiction in analysis.contradictions {
+    rows = rows_under(text, "Loop {at + 1} ")
+    expect rows.size == contradiction.steps.size
+    for position, step in contradiction.steps {
+      expect rows[position].starts_with("{step.before.session} #1 and #2 {step.rower} ")
+    }
+  }
+
+  expect rows_under(text, "Comparisons").size == analysis.standings.comparisons.size
+  expect rows_under(text, "Races in no comparison") == analysis.unused.map(id => "{id}")
+  expect rows_under(text, "Not ranked") == analysis.unranked
+}
+
+test "a head to head says who is faster, and by the estimate's margin" (
+  season: Season,
+  one: Rower,
+  other: Rower,
+) {
+  analysis = seat_race.analyze(races_of(season))
+  text = head_to_head(analysis, one.name, other.name)
+  estimate = analysis.estimate(one.name, other.name) else {
+    expect text == "No chain of valid comparisons links {one.name} and {other.name}.\n"
+    return
+  }
+
+  margin = to_hundredths(estimate.margin)
+  expect text.starts_with("{one.name} is {margin} s per 1000 m faster than") == (margin > 0)
+  expect text.starts_with("{one.name} is {-margin} s per 1000 m slower than") == (margin < 0)
+  expect text.contains("has contradictions") == estimate.is_disputed
+  expect rows_under(text, "Shortest chain").size == estimate.chain.size
 }
