@@ -20,6 +20,8 @@ test "the coach sets the tolerance" with scenarios {
   with_tool(() => {
     expect run_command("report squad.csv --tolerance 1.49").stdout.contains("1 contradiction at")
     expect run_command("report squad.csv -t 1.5").stdout.contains("No contradictions")
+    expect run_command("compare squad.csv Ann Cat -t 1.49").stdout.contains("has contradictions")
+    expect not run_command("compare squad.csv Ann Cat -t 1.5").stdout.contains("has contradictions")
     expect run_command("report squad.csv --tolerance=-1").exit_code == 2
   })
 }

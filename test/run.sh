@@ -18,3 +18,11 @@ code=0
 "$PROGRAM" report missing.csv 2> err || code=$?
 test "$code" = 2
 grep -q 'no such file or folder' err
+
+# A report that's cut short mustn't look like a success.
+if [ -c /dev/full ]; then
+  code=0
+  "$PROGRAM" report results.csv > /dev/full 2> err || code=$?
+  test "$code" = 3
+  grep -q 'the output is incomplete' err
+fi
