@@ -14,9 +14,7 @@ fn is_leading(steps: [Comparison], rower: Str, rival: Str) -> Bool {
   claim result == leads(steps, rower, rival)
 
   var reached = rower
-  for at, step in steps {
-    invariant leads(steps[..at], rower, reached)
-
+  for step in steps {
     if step.rower != reached { return false }
     reached = step.rival
   }

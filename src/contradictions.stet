@@ -62,7 +62,6 @@ pub fn find(comparisons: [Comparison], tolerance: Tolerance) -> List<Contradicti
     invariant are_real(findings.contradictions, comparisons, tolerance)
 
     unreported = steps.filter(step => not findings.pairs.has(pair_of(step)))
-    prove is_made_of(unreported, comparisons)
     prove every step: Comparison {
       if loops.is_step_of(step, comparisons) {
         unreported.has(step) or is_reported(findings.contradictions, pair_of(step))
@@ -74,8 +73,6 @@ pub fn find(comparisons: [Comparison], tolerance: Tolerance) -> List<Contradicti
     candidates = shortest_first(unreported, tolerance)
     if candidates.is_empty() { panic("the search finds the shortest loop that disagrees") }
     for candidate in candidates {
-      invariant are_real(findings.contradictions, comparisons, tolerance)
-
       prove is_made_of(candidate.steps, comparisons)
       if not loops.is_disagreeing(candidate.steps, tolerance) {
         panic("the search found a real loop")

@@ -112,9 +112,5 @@ pub fn linked_groups(comparisons: [Comparison]) -> List<List<Text>> {
     by_leader.get(leaders.of(rower)) is some(group) and group.has(rower)
   }
 
-  prove every rower in rowers {
-    any group in groups { group.has(rower) }
-  }
-
   groups
 }

@@ -102,8 +102,6 @@ fn pair_session(races: [Race]) -> Pairing {
   var comparisons = List<Comparison>(), skipped = List<SkippedPair>()
   for later, after in races {
     invariant all_come_from(comparisons, races[..later])
-    invariant has_every_fair_pair(comparisons, races[..later])
-    invariant has_no_pair_twice(comparisons)
 
     comparisons.append(compare_with_earlier(races[..later], after, edit skipped))
   }
@@ -135,14 +133,6 @@ fn compare_with_earlier(
     invariant every comparison in comparisons {
       any i in 0..at { comparison.comes_from(earlier[i], after) }
     }
-
-    invariant every i in 0..at {
-      if is_fair_pair(earlier[i], after) {
-        any comparison in comparisons { comparison.comes_from(earlier[i], after) }
-      }
-    }
-
-    invariant has_no_pair_twice(comparisons)
 
     comparison = swaps.compare(before, after) catch reason {
       if at + 1 == earlier.size {

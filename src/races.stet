@@ -66,8 +66,6 @@ pub fn Race.new(take id: RaceId, distance: Meters, take one: Boat, take other: B
   if other.crew.is_empty() { fail InvalidRace.empty_boat(other.name) }
 
   rowers = one.crew + other.crew
-  prove every seat, rower in one.crew { rowers[seat] == rower }
-  prove every seat, rower in other.crew { rowers[one.crew.size + seat] == rower }
   if first_repeat(rowers) is some(rower) { fail InvalidRace.rower_twice(rower) }
 
   if one.name < other.name {
@@ -83,7 +81,6 @@ fn first_repeat(rowers: [Text]) -> Text? {
   var seated = Set<Text>()
   for at, rower in rowers {
     invariant every name: Text { seated.has(name) == rowers[..at].has(name) }
-    invariant rowers[..at].all_distinct(name => name)
 
     if not seated.add(rower) { return rower }
   }

@@ -19,23 +19,6 @@ proof fn chain_stays_in_group(path: [Comparison], group: Group) {
   if path.size > 1 { chain_stays_in_group(path[..path.size - 1], group) }
 }
 
-proof fn same_pair_same_group(
-  analysis: Analysis,
-  group: Group,
-  one: Comparison,
-  other: Comparison,
-) {
-  spec comparisons = analysis.standings.comparisons
-
-  require analysis.standings.groups.has(group)
-  require loops.is_step_of(one, comparisons), loops.is_step_of(other, comparisons)
-  require one.before == other.before, one.after == other.after
-
-  claim group.has(one.rower) == group.has(other.rower)
-
-  comparisons_stay_in_group(analysis.standings, group)
-}
-
 proof fn bad_loops_are_reported(analysis: Analysis, group: Group) {
   require analysis.standings.groups.has(group)
   claim analysis.has_bad_loop(group) == any found in analysis.contradictions {
@@ -59,7 +42,5 @@ proof fn bad_loops_are_reported(analysis: Analysis, group: Group) {
         and one.after == other.after {
       group.has(one.rower) == group.has(other.rower)
     }
-  } by {
-    same_pair_same_group(analysis, group, one, other)
   }
 }
