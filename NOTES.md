@@ -30,7 +30,10 @@
 ## Other rules
 
 - Columns may come in any order, others are ignored, and semicolons, tabs or bars may separate them.
-  No cell of the six may be blank, though a whole row may.
+  The header decides which, and names each of the six once. No cell of the six may be blank, though
+  a whole row may.
+- A quoted cell may have line breaks. But it's refused if it starts with the rest of a row and ends
+  with the start of another, as two ditto marks in a column do, since it would hide races.
 - A race is known by its session and its name, and has exactly two rows, anywhere in the file.
 - In a file and on the command line, names match whatever their case and spacing, and keep their
   first spelling. The library's `Race` takes names exactly as they are.
@@ -38,6 +41,8 @@
 - A cox who's listed counts as one of the crew. The two crews of a race may differ in size.
 - Only consecutive races of a session, in the file's order, are listed as a pair that doesn't count.
 - Two comparisons of the same two rowers are a loop of two.
-- A loop that's out by exactly what's allowed doesn't disagree.
+- A loop that's out by exactly what's allowed doesn't disagree. Each of its margins is first rounded
+  down to the microsecond, so rounding never makes it disagree.
+- What a loop is out by is shown to the hundredth, or in full if it would then look allowed.
 - Rowers whose times behind round to the same hundredth share a place, and are listed by name.
 - Groups are numbered by the name in each that sorts first, which says nothing about speed.

@@ -53,24 +53,44 @@ rowers. [examples/library.stet](examples/library.stet) is a whole program that d
 
 Proved, for every call that returns:
 
-- Two races give a comparison if, and only if, they count as described above.
+- A `Race` keeps each boat's name, crew and time together. It's refused exactly when the boats have
+  one name, a crew is empty or someone is in two seats.
+- `analyze` refuses a list of races only if two have the same session and name. Otherwise its
+  comparisons are exactly the pairs that count, each once. It lists just the races that are in no
+  comparison as unused, and just the rowers who raced and aren't ranked as unranked.
 - A comparison credits the right rower by the right amount, to the microsecond, whatever the hulls,
   and whatever time the conditions add to both boats.
-- Every compared rower is ranked. Two ranked rowers share a table, and have a margin between them,
-  if and only if a chain of comparisons links them.
-- Every loop that disagrees shares a pair of races with a reported loop.
-- A reported loop is made of the given comparisons.
+- Every compared rower is ranked once, and nobody else is. Two ranked rowers share a table, and have
+  a margin between them, if and only if a chain of comparisons links them.
+- A table is in order of time behind, to the hundredth, and that time is counted from its fastest
+  rower. The margin between two rowers is the difference of their times in it.
+- Reported loops, and an estimate's chain, are made of the comparisons that were ranked.
+- Every loop of those comparisons that disagrees at the given tolerance shares a comparison with a
+  reported loop. A group, and an estimate within it, is in dispute exactly when one of its loops
+  disagrees. Here each margin in a loop is rounded down to the microsecond.
+- If a file is accepted, each row that was read below the header is a boat of one race, and each
+  race is just what its two rows say. This starts from the rows, so see below for reading them.
 
-Checked on every call: each reported loop closes, and disagrees by more than the tolerance.
+Checked on every call, so that a fault would stop the program and not give a wrong answer:
+
+- Each reported loop closes, and disagrees by more than the tolerance.
+- The standings are the least-squares fit: each rower's estimated margins add up to their measured
+  ones. For each comparison this allows 2 microseconds, and a billionth of the sum of all the
+  margins' sizes, since the fit uses floats. The check itself is only tested.
+- An estimate's chain leads from the one rower to the other.
 
 Only tested:
 
-- That every valid pair in a list of races is found, and the other races are named.
-- The least-squares estimates, which use floats, and the order and places in the standings.
+- That those checks pass, and that results which all agree give back the true differences. The drawn
+  tests use several distances, including some whose margins have to be rounded.
 - That the search for loops finishes, and names every comparison of a disagreeing loop of up to
   four. It's compared with a search of every loop on small squads.
-- The chain that `compare` shows, reading the file, the report's wording, and how `analyze` and the
-  command join these parts.
+- Places and the order of ties, that a chain is a shortest one, and which invalid pairs are listed
+  and why.
+- Splitting a file into rows and cells, passing over blank rows, reading names, times and distances,
+  and that a well-formed file is accepted. Drawn races are written in many layouts and read back.
+- That the report shows what the analysis holds, and that the command passes on the file and the
+  tolerance.
 
 A season of 6,000 races among 200 rowers takes under two seconds. With 1,000 rowers and thousands of
 contradictions, it takes about 20.
