@@ -123,6 +123,31 @@ test "two ditto marks can't make the race between them vanish" {
   expect mistake_in(text) == "line 3: a quote here runs on into the rows below"
 }
 
+test "a race can't vanish between several ditto marks, or after a note with a comma" {
+  (upper, lower) = each((`",","`, `",","`), (`head,flat,"gusty, then calm`, `tail,chop,"`))
+  text = """
+    session,race,distance,boat,time,crew,wind,water,notes
+    Mon,1,1000,Blue,200,Ann,head,flat,calm
+    Mon,1,1000,Red,201,Bea,{upper}
+    Mon,2,1000,Blue,200,Bea,tail,chop,windy
+    Mon,2,1000,Red,201,Ann,{lower}
+    """
+  expect mistake_in(text) == "line 3: a quote here runs on into the rows below"
+}
+
+test "a note of several lines isn't taken for a row because of its commas" {
+  note = each(
+    "Seen:\nrush, check, late catches, a crab, wash, wind, rain",
+    "Rates\n30,31,32,32,33,34,36",
+  )
+  text = """
+    session,race,distance,boat,time,crew,notes
+    Mon,1,1000,Blue,200,Ann,"{note}"
+    Mon,1,1000,Red,201,Bea,
+    """
+  expect parse(text) == [race("1", "Ann", 200, "Bea", 201)]
+}
+
 test "two ditto marks are refused in any column and any two rows" {
   var rows = List.filled(5, ["Mon", "1", "1000", "Blue", "200", "Ann", "calm"])
   rows[0] = ["session", "race", "distance", "boat", "time", "crew", "notes"]
