@@ -227,12 +227,20 @@ fn written_cell(heading: Str, race: Race, boat: Boat, edit rng: random.Rng) -> T
     "boat" => boat.name
     "time" => written_time(boat.time, edit rng)
     "crew" => boat.crew.join(if rng.below(2) == 0 { "/" } else { " / " })
-    else => ["", "calm", "gusty, then; calm", "restarted\nafter a crab"][rng.below(4)]
+    else => written_note(edit rng)
   }
 }
 
+// It's blank, a word, or lines of words with any number of separators between them.
+fn written_note(edit rng: random.Rng) -> Text {
+  if rng.below(3) > 0 { return ["", "calm"][rng.below(2)] }
+
+  between = [", ", "; ", "\t", "|"][rng.below(4)]
+  List.filled_by(1 + rng.below(3), _ => "gusty{between}".repeat(rng.below(12)) + "calm").join("\n")
+}
+
 // The columns are in any order, and each race's second row is anywhere after its first.
-fn written_file(races: [Race], layout: Layout, edit rng: random.Rng) -> Text {
+fn written_rows(races: [Race], layout: Layout, edit rng: random.Rng) -> List<List<Text>> {
   var headings = Column.all.map(column => "{column.name}")
   for extra in layout.extra_columns.first_items(4) { headings.push(extra.heading) }
 
@@ -247,6 +255,10 @@ fn written_file(races: [Race], layout: Layout, edit rng: random.Rng) -> Text {
   }
 
   rows.insert(0, headings)
+  rows
+}
+
+fn written_file(take rows: List<List<Text>>, layout: Layout, edit rng: random.Rng) -> Text {
   for _ in 0..rng.below(3) {
     blank = List<Text>.filled(1 + rng.below(12), ["", " ", "\u{a0}"][rng.below(3)])
     rows.insert(rng.below(rows.size + 1), blank)
@@ -267,5 +279,41 @@ test "a file is read back as the races that it was written from" (
 ) {
   var rng = random.new(seed)
   races = drawn_races(entries, edit rng)
-  expect parse(written_file(races, layout, edit rng)) == races
+  rows = written_rows(races, layout, edit rng)
+  expect parse(written_file(rows, layout, edit rng)) == races
+}
+
+// What a coach might type in a cell by hand, without the quoting that CSV asks for.
+table Stray  | typed: Str {
+  ditto      | `"`
+  unclosed   | `"gusty`
+  with_pause | `"gusty, then; calm`
+  inches     | `rigger up 2"`
+}
+
+test "stray quotes in other columns get a file refused, or leave it all of its races" (
+  layout: Layout,
+  seed: u64,
+) {
+  var rng = random.new(seed)
+  races = List.filled_by(2, at => race("{at}", "Ann Bea", 200, "Cat Dee", 201))
+
+  // Most such files aren't CSV at all, so each run tries many.
+  for _ in 0..200 {
+    var rows = written_rows(races, layout, edit rng)
+    is_marked = rows[0].map(heading => Column.from_name(heading) is none and rng.below(3) > 0)
+    for _ in 0..2 + rng.below(3) {
+      edit row = rows[rng.below(rows.size)]
+      stray = Stray.all[rng.below(Stray.all.size)]
+      for at, edit cell in row {
+        if is_marked[at] { cell = "<{stray.name}>" }
+      }
+    }
+
+    var text = written_file(rows, layout, edit rng)
+    for stray in Stray.all { text = text.replace("<{stray.name}>", stray.typed) }
+
+    found = parse(text) catch _ { continue }
+    expect found.size == races.size and races.all(race => found.has(race))
+  }
 }
