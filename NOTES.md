@@ -32,8 +32,9 @@
 - Columns may come in any order, others are ignored, and semicolons, tabs or bars may separate them.
   The header decides which, and names each of the six once. No cell of the six may be blank, though
   a whole row may.
-- A quoted cell may have line breaks. But it's refused if it starts with the rest of a row and ends
-  with the start of another, as two ditto marks in a column do, since it would hide races.
+- A quoted cell may have line breaks. But it's refused if it looks like rows between two stray
+  quotes, since it would hide races: one of its lines has numbers among other cells, and without
+  the quotes, two lines would each have enough cells for a row.
 - A race is known by its session and its name, and has exactly two rows, anywhere in the file.
 - In a file and on the command line, names match whatever their case and spacing, and keep their
   first spelling. The library's `Race` takes names exactly as they are.

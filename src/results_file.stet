@@ -69,18 +69,29 @@ fn read_lines(text: Str) -> List<Line> {
   }
 }
 
-// To CSV, two ditto marks in a column are one quoted cell, which hides the races between them. Such
-// a cell starts with the rest of its own row, and ends with the first cells of another.
+// To CSV, two stray quotes, such as ditto marks, are one cell, which hides the races between them.
+// It has part of a row in it, and without its quotes there would be two or more whole rows here.
 fn Line.has_runaway_quote(self, separator: csv.Separator) -> Bool {
   for column, cell in @cells {
-    end = cell.cut_last('\n').1 else continue
-    start = cell.cut('\n').0
-    cells_after = start.bytes.count(byte => byte == separator)
-    cells_before = end.bytes.count(byte => byte == separator)
-    if cells_before == column and cells_after == @cells.size - 1 - column { return true }
+    if not cell.has('\n') or not cell.lines().any(part => is_like_results(part, separator)) {
+      continue
+    }
+
+    // Line breaks in the other cells may be real ones.
+    var cells = @cells.map(other => other.replace("\n", " "))
+    cells[column] = cell
+    lines = cells.join("{Char(separator)}").lines()
+    if lines.count(line => line.split(separator).count() >= @cells.size) > 1 { return true }
   }
 
   false
+}
+
+// Results have numbers among other cells, where a note is likelier to be all words or all numbers.
+fn is_like_results(text: Str, separator: csv.Separator) -> Bool {
+  cells = text.split(separator).map(cell => unicode.trim(cell))
+  numbers = cells.count(cell => parse_time(cell) is not none or parse_distance(cell) is not none)
+  0 < numbers < cells.size
 }
 
 fn next_line(edit reader: csv.Reader) -> Line? {
