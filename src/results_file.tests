@@ -161,6 +161,21 @@ test "two ditto marks are refused in any column and any two rows" {
   expect mistake_in(text) == "line {upper + 1}: a quote here runs on into the rows below"
 }
 
+test "a ditto mark that a spreadsheet saved can't pair the races of two sessions" {
+  text = """
+    {header}Mon,1,1000,Blue,200,Ann
+    Mon,1,1000,Red,200,Bea
+    <ditto>,2,1000,Blue,200,Bea
+    <ditto>,2,1000,Red,201,Ann
+    Tue,3,1000,Blue,200,Bea
+    Tue,3,1000,Red,200,Ann
+    <ditto>,4,1000,Blue,200,Ann
+    <ditto>,4,1000,Red,209,Bea
+    """
+  expect mistake_in(text.replace("<ditto>", `""""`))
+    == "line 4: the session has a ditto mark, so write the name out"
+}
+
 test "any time is read or refused without a panic" (text: Text) { _ = parse_time(text) }
 
 // What follows writes races out as a coach might, and expects to read the same races back.
