@@ -332,3 +332,25 @@ test "stray quotes in other columns get a file refused, or leave it all of its r
     expect found.size == races.size and races.all(race => found.has(race))
   }
 }
+
+test "a ditto mark is never taken for a name, a distance or a time" (
+  entries: [Entry; 2],
+  layout: Layout,
+  seed: u64,
+) {
+  var rng = random.new(seed)
+  var rows = written_rows(drawn_races(entries, edit rng), layout, edit rng)
+  column = each(Column.all)
+  at = rows[0].find(column.name) else panic("the header has every column")
+
+  // As typed, and as a spreadsheet or a phone corrects them.
+  mark = each(`"`, `""`, ` " " `, "''", "“", "”", "„", "‘’", "\u{2033}", "\u{3003}")
+  marked = rows[1 + rng.below(4)][at]
+  for edit row in rows {
+    if row[at] == marked {
+      row[at] = if column == :crew { "Kit / {mark}" } else { mark }
+    }
+  }
+
+  expect parse(written_file(rows, layout, edit rng)) fails Mistake { .. }
+}
