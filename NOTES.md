@@ -31,7 +31,7 @@
 
 - Columns may come in any order, others are ignored, and semicolons, tabs or bars may separate them.
   The header decides which, and names each of the six once. No cell of the six may be blank, though
-  a whole row may.
+  a whole row may. A ditto mark, which is a cell or a seat of just quotation marks, is refused.
 - A quoted cell may have line breaks. But it's refused if it looks like rows between two stray
   quotes, since it would hide races: one of its lines has numbers among other cells, and without
   the quotes, two lines would each have enough cells for a row.

@@ -184,7 +184,22 @@ fn Header.cell(self, line: Line, column: Column) -> Str {
     fail Mistake { line: line.number, message: "the {column.name} is blank" }
   }
 
+  if text.split('/').any(name => is_ditto(name)) {
+    fail Mistake {
+      line: line.number,
+      message: "the {column.name} has a ditto mark, so write it out",
+    }
+  }
+
   text
+}
+
+const ditto_marks = "\"'“”„‘’\u{2033}\u{3003}"
+
+// As a name, every ditto mark would be the same session, boat or rower, whichever it stood for.
+fn is_ditto(typed: Str) -> Bool {
+  words = unicode.words(typed)
+  not words.is_empty() and words.all(word => word.chars.all(char => ditto_marks.chars.has(char)))
 }
 
 // The first spelling of each name, so that "ann  lee" later in the file is still Ann Lee.

@@ -173,7 +173,7 @@ test "a ditto mark that a spreadsheet saved can't pair the races of two sessions
     <ditto>,4,1000,Red,209,Bea
     """
   expect mistake_in(text.replace("<ditto>", `""""`))
-    == "line 4: the session has a ditto mark, so write the name out"
+    == "line 4: the session has a ditto mark, so write it out"
 }
 
 test "any time is read or refused without a panic" (text: Text) { _ = parse_time(text) }
