@@ -61,6 +61,19 @@ test "any kind of space in a name is just a space" {
   expect find_name(["Bea", "Ann Lee"], typed) == "Ann Lee"
 }
 
+test "a character that can't be seen doesn't make another rower" {
+  typed = each("Ann Lee\u{200b}", "\u{202a}Ann Lee\u{202c}", "Ann \u{feff} Lee", "An\u{ad}n Lee")
+  text = "{header}Mon,1,1000,Blue,200,Ann Lee\nMon,1,1000,Red,200,{typed}\n"
+  expect mistake_in(text) == "line 3: in Mon #1, Ann Lee is in two seats at once"
+  expect find_name(["Bea", "Ann Lee"], typed) == "Ann Lee"
+}
+
+test "a name that can't be seen is blank" {
+  expect mistake_in_row("Mon,1,1000,\u{200b},200,Bea") == "line 3: the boat is blank"
+  expect mistake_in_row("Mon,1,1000,Red,200,Bea / \u{200b}")
+    == "line 3: the crew has a seat with no name"
+}
+
 test "times" {
   expect parse_time("201.4") == 201.4 and parse_time("3:21.4") == 201.4
   expect parse_time("0:03:21.400") == 201.4 and parse_time("75:00") == 4500
