@@ -367,3 +367,52 @@ test "a ditto mark is never taken for a name, a distance or a time" (
 
   expect parse(written_file(rows, layout, edit rng)) fails Mistake { .. }
 }
+
+// Pasting from a web page, a chat or a list of contacts can bring any of these along.
+const invisibles: List<Text> = [
+  "\u{ad}",
+  "\u{34f}",
+  "\u{200b}",
+  "\u{200d}",
+  "\u{200e}",
+  "\u{202a}",
+  "\u{2060}",
+  "\u{2068}",
+  "\u{fe0f}",
+  "\u{feff}",
+]
+
+// Types the name in another way that a reader would take for the same.
+fn respelled(name: Str, edit rng: random.Rng) -> Text {
+  var text = ""
+  for char in unicode.nfd(if rng.below(2) == 0 { unicode.upper(name) } else { name }).chars {
+    if rng.below(4) == 0 { text.add(invisibles[rng.below(invisibles.size)]) }
+    if char == ' ' { text.add(["", " ", "\u{a0}"][rng.below(3)]) }
+    text.push_char(char)
+  }
+
+  text
+}
+
+test "a name that reads the same as an earlier one is that session, race, boat or rower" (
+  entries: [Entry; 6],
+  layout: Layout,
+  seed: u64,
+) {
+  var rng = random.new(seed), seen = Set<(Text, Text)>()
+  races = drawn_races(entries, edit rng)
+  var rows = written_rows(races, layout, edit rng)
+  headings = rows[0]
+  for edit row in rows[1..] {
+    for at, heading in headings {
+      if heading is not "session" | "race" | "boat" | "crew" { continue }
+      row[at] = row[at].split('/')
+        .map(name => {
+          if seen.add((heading, name.trim())) { Text(name) } else { respelled(name, edit rng) }
+        })
+        .join("/")
+    }
+  }
+
+  expect parse(written_file(rows, layout, edit rng)) == races
+}
