@@ -36,8 +36,9 @@
   quotes, since it would hide races: one of its lines has numbers among other cells, and without
   the quotes, two lines would each have enough cells for a row.
 - A race is known by its session and its name, and has exactly two rows, anywhere in the file.
-- In a file and on the command line, names match whatever their case and spacing, and keep their
-  first spelling. The library's `Race` takes names exactly as they are.
+- In a file and on the command line, names match whatever their case, their invisible characters and
+  the spaces around their words, and keep their first spelling. A cell or a seat with nothing visible
+  is blank. The library's `Race` takes names exactly as they are.
 - A time is above 0, at most 24 hours, and no finer than a microsecond. A tolerance is 0 to 86,400.
 - A cox who's listed counts as one of the crew. The two crews of a race may differ in size.
 - Only consecutive races of a session, in the file's order, are listed as a pair that doesn't count.

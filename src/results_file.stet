@@ -97,7 +97,7 @@ fn is_like_results(text: Str, separator: csv.Separator) -> Bool {
 fn next_line(edit reader: csv.Reader) -> Line? {
   while reader.next() {
     // A spreadsheet saves an empty row as a line of commas.
-    if reader.row.all(cell => cell.is_blank()) { continue }
+    if reader.row.all(cell => looks_blank(cell)) { continue }
     return Line { number: reader.line, cells: reader.row }
   }
 
@@ -115,7 +115,7 @@ fn separator_of(text: Str) -> csv.Separator {
   }) else panic("there are separators")
 }
 
-fn Column.has_heading(self, heading: Str) -> Bool { unicode.name_key(heading) == @name }
+fn Column.has_heading(self, heading: Str) -> Bool { key_of(heading) == @name }
 
 // `positions` says where each Column is in a line of `width` cells.
 type Header { positions: List<Size>, width: Size }
@@ -171,7 +171,7 @@ fn read_row(header: Header, typed: Line, edit spellings: Spellings) -> Row {
   }
 
   crew = header.cell(typed, :crew).split('/').map(rower => spellings.of(:crew, rower))
-  if crew.has("") {
+  if crew.any(rower => looks_blank(rower)) {
     fail Mistake { line, message: "the crew has a seat with no name" }
   }
 
@@ -180,7 +180,7 @@ fn read_row(header: Header, typed: Line, edit spellings: Spellings) -> Row {
 
 fn Header.cell(self, line: Line, column: Column) -> Str {
   text = unicode.trim(line.cells[@positions[Int(column)]])
-  if text.is_empty() {
+  if looks_blank(text) {
     fail Mistake { line: line.number, message: "the {column.name} is blank" }
   }
 
@@ -198,23 +198,35 @@ const ditto_marks = "\"'“”„‘’\u{2033}\u{3003}"
 
 // As a name, every ditto mark would be the same session, boat or rower, whichever it stood for.
 fn is_ditto(typed: Str) -> Bool {
-  words = unicode.words(typed)
-  not words.is_empty() and words.all(word => word.chars.all(char => ditto_marks.chars.has(char)))
+  not looks_blank(typed) and typed.chars.all(char => is_unseen(char) or ditto_marks.chars.has(char))
 }
 
 // The first spelling of each name, so that "ann  lee" later in the file is still Ann Lee.
 type Spellings { by_key: Map<(Column, Text), Text> = Map() }
 
 fn Spellings.of(edit self, column: Column, typed: Str) -> Text {
-  name = tidy_name(typed)
-  @by_key.get_or_insert((column, unicode.name_key(name)), name)
+  @by_key.get_or_insert((column, key_of(typed)), tidy_name(typed))
 }
 
 // Finds the name that someone meant, by the same rule that matches names within a file.
 pub fn find_name(names: [Text], typed: Str) -> Text? {
-  key = unicode.name_key(tidy_name(typed))
-  try names.first_where(name => unicode.name_key(name) == key)
+  key = key_of(typed)
+  try names.first_where(name => key_of(name) == key)
 }
+
+// Two spellings have one key if they differ only in case, in spacing or in what can't be seen.
+fn key_of(typed: Str) -> Text {
+  var visible = ""
+  for char in typed.chars {
+    if not unicode.is_default_ignorable(char) { visible.push_char(char) }
+  }
+
+  unicode.name_key(tidy_name(visible))
+}
+
+fn is_unseen(char: Char) -> Bool { char.is_space() or unicode.is_default_ignorable(char) }
+
+fn looks_blank(typed: Str) -> Bool { typed.chars.all(char => is_unseen(char)) }
 
 fn tidy_name(typed: Str) -> Text { unicode.words(typed).join(" ") }
 

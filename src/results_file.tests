@@ -288,7 +288,7 @@ fn written_rows(races: [Race], layout: Layout, edit rng: random.Rng) -> List<Lis
 
 fn written_file(take rows: List<List<Text>>, layout: Layout, edit rng: random.Rng) -> Text {
   for _ in 0..rng.below(3) {
-    blank = List<Text>.filled(1 + rng.below(12), ["", " ", "\u{a0}"][rng.below(3)])
+    blank = List<Text>.filled(1 + rng.below(12), ["", " ", "\u{a0}", "\u{200b}"][rng.below(4)])
     rows.insert(rng.below(rows.size + 1), blank)
   }
 
