@@ -1,0 +1,33 @@
+#!/bin/sh
+# Adds the library to someone else's project, and calls it from there.
+set -eu
+
+library=$(cd "$(dirname "$0")/.." && pwd)
+work=$(mktemp -d)
+trap 'rm -rf "$work"' EXIT
+cd "$work"
+
+stet new . tool empty
+stet add "$library" club/seat_race
+cat > src/main.stet <<'STET'
+import club/seat_race
+import club/seat_race/results_file
+
+const results = """
+  session,race,distance,boat,time,crew
+  Mon,1,1000,Blue,3:20,Ann / Bea
+  Mon,1,1000,Red,3:23,Cat / Dee
+  Mon,2,1000,Blue,3:25,Cat / Bea
+  Mon,2,1000,Red,3:24,Ann / Dee
+  """
+
+fn main() {
+  analysis = seat_race.analyze(results_file.parse(results))
+  for group in analysis.standings.groups {
+    for standing in group.standings { Console.print("{standing.rower} {standing.behind}") }
+  }
+}
+STET
+
+stet run src/main.stet > out
+printf 'Ann 0.000000\nCat 2.000000\n' | diff - out
