@@ -1,5 +1,5 @@
 // Uses the library directly, with no results file.
-import ../src/seat_race { Boat, Race, RaceId }
+import seat_race { Boat, Race, RaceId }
 
 fn main() {
   races = [
