@@ -6,7 +6,7 @@ the races that contradict each other.
 
 ## The command
 
-    stet build -o tmp/seatrace
+    stet build src/seatrace/main.stet -o tmp/seatrace
     tmp/seatrace report examples/squad.csv
     tmp/seatrace report examples/squad.csv --tolerance 1.5
     tmp/seatrace compare examples/squad.csv Ann Cat
@@ -44,10 +44,11 @@ Distances are in meters, and a time is `3:41.0` or `221.0`. **List each crew in 
 
 ## The library
 
-Import [src/seat_race.stet](src/seat_race.stet), and give `analyze` a list of `Race`s. The result has
-the standings, comparisons, contradictions and skipped pairs as data, and `estimate` compares two
-rowers. [examples/library.stet](examples/library.stet) is a whole program that does so.
-`parse` in [src/results_file.stet](src/results_file.stet) reads races from CSV.
+In your own project, run `stet add DIR club/seat_race`, where DIR is this folder and `club` is any
+scope you like. Then `import club/seat_race` ([seat_race.stet](seat_race.stet)), and give `analyze` a
+list of `Race`s. The result has the standings, comparisons, contradictions and skipped pairs as data,
+and `estimate` compares two rowers. [examples/library.stet](examples/library.stet) is a whole program
+that does so. `parse` in `club/seat_race/results_file` reads races from CSV.
 
 ## What's proved, and what isn't
 

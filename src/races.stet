@@ -55,7 +55,8 @@ InvalidRace is Shown {
 }
 
 // Fails with an InvalidRace if the race can't have happened. The boats may come in either order.
-pub fn Race.new(take id: RaceId, distance: Meters, take one: Boat, take other: Boat) -> Race {
+pub fn Race.new(take id: RaceId, distance: Meters, take one: Boat, take other: Boat) -> Race
+    fails InvalidRace {
   claim succeeds == can_race(old one, old other)
   claim if succeeds {
     result.id == old id and result.distance == distance and result.is_between(old one, old other)

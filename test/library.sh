@@ -2,7 +2,7 @@
 # Adds the library to someone else's project, and calls it from there.
 set -eu
 
-library=$(cd "$(dirname "$0")/.." && pwd)
+library=$PWD
 work=$(mktemp -d)
 trap 'rm -rf "$work"' EXIT
 cd "$work"

@@ -1,6 +1,10 @@
 #!/bin/sh
-# Tries the built program, $PROGRAM, on a small file. It runs in an empty folder.
+# Tries the built program, $PROGRAM, on a small file.
 set -eu
+
+work=$(mktemp -d)
+trap 'rm -rf "$work"' EXIT
+cd "$work"
 
 cat > results.csv <<'CSV'
 session,race,distance,boat,time,crew

@@ -2,6 +2,10 @@
 # Runs the built program on far more than a club's season: 200 rowers in 6,000 races.
 set -eu
 
+work=$(mktemp -d)
+trap 'rm -rf "$work"' EXIT
+cd "$work"
+
 # Rower n is n hundredths slower than rower 0. The argument is added to one time, as a typo.
 season() {
   awk -v typo="$1" 'BEGIN {

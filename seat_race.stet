@@ -1,24 +1,32 @@
 // Estimates rowers' relative speeds from seat races. This is the library's entry point: make each
 // race with `Race.new`, and pass them all to `analyze`. Nothing in the library uses a port.
-part proofs/seat_race
 
-import ./chains
-import ./contradictions
-import ./groups
-import ./loops
-import ./pairing
-import ./races
-import ./standings
-import ./swaps
+pub module
+
+part src/proofs/seat_race
+
+import ./src/chains
+import ./src/contradictions
+import ./src/groups
+import ./src/loops
+import ./src/pairing
+import ./src/races
+import ./src/standings
+import ./src/swaps
 
 pub type Boat = races.Boat
 pub type Comparison = swaps.Comparison
 pub type Contradiction = contradictions.Contradiction
+pub type FinishTime = races.FinishTime
 pub type Group = standings.Group
+pub type InvalidRace = races.InvalidRace
+pub type Meters = races.Meters
+pub type Mismatch = swaps.Mismatch
 pub type Race = races.Race
 pub type RaceId = races.RaceId
 pub type Seconds = races.Seconds
 pub type SkippedPair = pairing.SkippedPair
+pub type Standing = standings.Standing
 pub type Standings = standings.Standings
 pub type Tolerance = loops.Tolerance
 
@@ -52,7 +60,8 @@ spec fn has_raced(results: [Race], rower: Str) -> Bool {
 
 // Each session's races should be in the order that they were rowed, though that only decides which
 // invalid pairs are listed as skipped.
-pub fn analyze(results: [Race], tolerance: Tolerance = default_tolerance) -> Analysis {
+pub fn analyze(results: [Race], tolerance: Tolerance = default_tolerance) -> Analysis
+    fails DuplicateRace {
   claim succeeds == results.all_distinct(race => race.id)
   claim if succeeds { result.tolerance == tolerance }
 

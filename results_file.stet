@@ -3,9 +3,12 @@
 //     session,race,distance,boat,time,crew
 //     Mon,1,1000,Blue,3:21.4,Ann / Bea
 //     Mon,1,1000,Red,3:23.0,Cat / Dee
+
+pub module
+
 import csv
 import unicode
-import ./races { Boat, FinishTime, Meters, Race, RaceId, Seconds }
+import ./seat_race { Boat, FinishTime, Meters, Race, RaceId, Seconds }
 
 pub data Mistake { line: Int, message: Text }
 
@@ -36,7 +39,7 @@ spec fn is_race_of(race: Race, rows: [Row]) -> Bool {
 }
 
 // Returns the races in the order that they first appear, or fails with a Mistake.
-pub fn parse(text: Str) -> List<Race> {
+pub fn parse(text: Str) -> List<Race> fails Mistake {
   claim if succeeds { accounts_for(result, rows_of(read_lines(text))) }
 
   races_of(rows_of(read_lines(text)))

@@ -1,8 +1,8 @@
 // Words an analysis for the coach.
 import printf
 import unicode
-import ./races { to_hundredths }
-import ./seat_race { Analysis, Comparison, Contradiction, Group, RaceId, Seconds }
+import ../races { to_hundredths }
+import ../../seat_race { Analysis, Comparison, Contradiction, Group, RaceId, Seconds }
 
 pub fn full(analysis: Analysis) -> Text {
   comparisons = analysis.standings.comparisons

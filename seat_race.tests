@@ -1,4 +1,4 @@
-import ./fixtures { Course, Tenths, race }
+import ./src/fixtures { Course, Tenths, race }
 
 test "no races give an empty analysis" {
   analysis = analyze([])

@@ -1,5 +1,5 @@
-import ./fixtures { Outcome, Rower, race }
-import ./seat_race { Race }
+import ../fixtures { Outcome, Rower, race }
+import ../../seat_race { Race }
 
 test "a report with nothing valid says why" {
   analysis =

@@ -1,10 +1,10 @@
 // The seatrace command, which runs the library on a coach's results file.
 import cli
 import io
+import seat_race { Analysis, Tolerance }
 import system
+import seat_race/results_file
 import ./report
-import ./results_file
-import ./seat_race { Analysis, Tolerance }
 
 // Ranks rowers from seat races. FILE is CSV, with the columns session, race, distance, boat, time
 // and crew, or - for standard input.

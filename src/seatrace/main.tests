@@ -2,8 +2,8 @@
 import tasks
 import server/scenarios { CommandResult, run_command, start_command, write_file }
 
-const squad: Str = embed "../examples/squad.csv"
-const squad_report: Str = embed "../examples/squad.txt"
+const squad: Str = embed "../../examples/squad.csv"
+const squad_report: Str = embed "../../examples/squad.txt"
 
 fn with_tool(scene: fn()) {
   scenarios.run(main, autostart: false, files: [("squad.csv", squad)], scene)

@@ -1,5 +1,5 @@
 import random
-import ./fixtures { race }
+import ./src/fixtures { race }
 
 const header = "session,race,distance,boat,time,crew\n"
 
