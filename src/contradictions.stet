@@ -13,6 +13,12 @@ pub fn Contradiction.disagreement(self) -> Seconds { @steps.sum(step => step.mar
 
 // The races involved, each once.
 pub fn Contradiction.races(self) -> List<RaceId> {
+  claim every id: RaceId {
+    result.has(id) == any step in @steps { step.before == id or step.after == id }
+  }
+
+  claim result.all_distinct(id => id)
+
   Set.of(@steps.flat_map(step => [step.before, step.after])).keys()
 }
 
@@ -20,9 +26,9 @@ type RacePair = (RaceId, RaceId)
 
 fn pair_of(step: Comparison) -> RacePair { (step.before, step.after) }
 
-spec fn is_reported(found: [Contradiction], pair: RacePair) -> Bool {
+spec fn is_reported(found: [Contradiction], before: RaceId, after: RaceId) -> Bool {
   any contradiction in found {
-    any step in contradiction.steps { pair_of(step) == pair }
+    any step in contradiction.steps { step.before == before and step.after == after }
   }
 }
 
@@ -45,7 +51,7 @@ pub spec fn hide_none(
 ) -> Bool {
   every path: List<Comparison> {
     if disagrees(path, tolerance) and is_made_of(path, comparisons) {
-      any step in path { is_reported(found, pair_of(step)) }
+      any step in path { is_reported(found, step.before, step.after) }
     }
   }
 }
@@ -64,7 +70,7 @@ pub fn find(comparisons: [Comparison], tolerance: Tolerance) -> List<Contradicti
     unreported = steps.filter(step => not findings.pairs.has(pair_of(step)))
     prove every step: Comparison {
       if loops.is_step_of(step, comparisons) {
-        unreported.has(step) or is_reported(findings.contradictions, pair_of(step))
+        unreported.has(step) or is_reported(findings.contradictions, step.before, step.after)
       }
     }
 
@@ -94,7 +100,7 @@ fn shortest_first(steps: [Comparison], tolerance: Tolerance) -> List<Contradicti
 }
 
 type Findings { contradictions: List<Contradiction> = [], pairs: Set<RacePair> = Set() }
-  claim every pair in @pairs { is_reported(@contradictions, pair) }
+  claim every pair in @pairs { is_reported(@contradictions, pair.0, pair.1) }
 
 fn Findings.add_if_new(edit self, contradiction: Contradiction) {
   claim every kept in @contradictions { kept == contradiction or (old @contradictions).has(kept) }
