@@ -5,12 +5,22 @@
 - **Is the tolerance for a whole loop, or for each comparison in it?** Here it's for each
   comparison: a loop of three disagrees when it fails to close by more than three tolerances. So
   "clearly beat" means "by more than the tolerance". With one allowance for a whole loop, honest
-  noise would flag any loop that's long enough, and no quick search could promise to find one.
+  noise would flag any loop that's long enough, and no quick search could promise to find one. But at
+  the default, three rowers who each beat the next by 1 s over 2000 m aren't reported.
 - **Which races may be paired?** Any two of one session, and not only neighbors, because coaches
   often undo one swap as they make the next. Races of different sessions are never paired.
 - **Is moving seats within a boat a change in the crew?** Here it is, so such a pair doesn't count.
 - **Should results from different boat classes be scaled?** One rower moves a pair more than an
   eight, but the spec gives no factor. Only distance is scaled, so keep one class to a file.
+- **Should an unlikely time be refused?** Here it isn't, since the spec gives no speeds. So `3.41` is
+  under four seconds, and `3:41:00`, which a spreadsheet may make of `3:41`, is over three hours.
+  The alternative is to refuse a pace that no boat could row.
+- **Should names that nearly match be one rower?** Here O'Neil and O’Neil are two, and so are Işık
+  and IŞIK. A `?` for an unknown rower is one person wherever it's typed. The alternative is to
+  refuse such names, or to warn of them.
+- **Should `compare` follow the table's rounding?** Here it rounds the exact margin, and the table
+  rounds each time behind. So they can differ by 0.01, and rowers who are 0.504 and 0.506 behind are
+  level by `compare`, but have different places.
 
 ## Rules that must always hold
 

@@ -15,7 +15,7 @@ the races that contradict each other.
 as in [examples/squad.txt](examples/squad.txt). `compare` prints the margin between two rowers and a
 chain that links them, or says that none does. The exit code is 0 for an answer (even one with
 contradictions), 1 for a mistake in the file, 2 for a bad command line or a file that can't be read,
-and 3 if the output couldn't be written.
+and 3 if the output couldn't be written. If its reader goes away, as after `| head`, it's 141.
 
 The results file is CSV in UTF-8, or `-` for standard input. It has a row for each boat in each race:
 
@@ -64,8 +64,10 @@ Proved, for every call that returns:
 - Every compared rower is ranked once, and nobody else is. Two ranked rowers share a table, and have
   a margin between them, if and only if a chain of comparisons links them.
 - A table is in order of time behind, to the hundredth, and that time is counted from its fastest
-  rower. The margin between two rowers is the difference of their times in it.
-- Reported loops, and an estimate's chain, are made of the comparisons that were ranked.
+  rower. The margin between two rowers is the difference of their times in it, before any of the
+  three is rounded to the hundredth.
+- Reported loops, and an estimate's chain, are made of the comparisons that were ranked. A loop's
+  `races` are just those of its comparisons, each once.
 - Every loop of those comparisons that disagrees at the given tolerance shares a comparison with a
   reported loop. A group, and an estimate within it, is in dispute exactly when one of its loops
   disagrees. Here each margin in a loop is rounded down to the microsecond.
@@ -89,9 +91,11 @@ Only tested:
 - Places and the order of ties, that a chain is a shortest one, and which invalid pairs are listed
   and why.
 - Splitting a file into rows and cells, passing over blank rows, reading names, times and distances,
-  and that a well-formed file is accepted. Drawn races are written in many layouts and read back.
+  and that a well-formed file is accepted. Drawn races are written in many layouts and spellings,
+  and read back.
+- That ditto marks and stray quotes can't hide a race or become a name.
 - That the report shows what the analysis holds, and that the command passes on the file and the
   tolerance.
 
-A season of 6,000 races among 200 rowers takes under two seconds. With 1,000 rowers and thousands of
+A season of 6,000 races among 200 rowers takes about two seconds. With 1,000 rowers and thousands of
 contradictions, it takes about 20.
