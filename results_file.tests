@@ -11,6 +11,10 @@ fn mistake_in(text: Str) -> Text {
 // The mistake in a file that has one good row, and then this one.
 fn mistake_in_row(row: Str) -> Text { mistake_in("{header}Mon,1,1000,Blue,200,Ann\n{row}\n") }
 
+fn mistake_in_times(distance: Meters, blue: Str, red: Str) -> Text {
+  mistake_in("{header}Mon,1,{distance},Blue,{blue},Ann\nMon,1,{distance},Red,{red},Bea\n")
+}
+
 test "a header alone has no races" { expect parse(header).is_empty() }
 
 test "a race's two rows needn't be together or in order" {
@@ -99,6 +103,14 @@ test "times" {
     "DNF",
   )
   expect parse_time(bad) is none
+}
+
+test "paces of 1:40 and 20:00 are accepted, and a microsecond beyond them isn't" {
+  expect mistake_in_times(750, "1:15", "15:00") == "none"
+  expect mistake_in_times(750, "1:14.999999", "15:00").starts_with("line 2: the time is too fast")
+  expect mistake_in_times(750, "1:15", "15:00.000001").starts_with("line 3: the time is too slow")
+  expect mistake_in_times(21_097, "1:20:00", "1:21:00") == "none"
+  expect mistake_in_times(Int.max_value(), "200", "201").starts_with("line 2: the time is too fast")
 }
 
 test "a mistake is refused with its line" {

@@ -9,6 +9,21 @@ fn with_tool(scene: fn()) {
   scenarios.run(main, autostart: false, files: [("squad.csv", squad)], scene)
 }
 
+const plain = """
+  session,race,distance,boat,time,crew
+  Mon,1,1000,Blue,3:58,Ann / Bea
+  Mon,1,1000,Red,4:01,Cat / Dee
+  Mon,2,1000,Blue,3:52,Cat / Bea
+  Mon,2,1000,Red,3:59,Ann / Dee
+  """
+
+fn expect_refusal(input: Str, message: Str) {
+  for command in ["report -", "compare - Bea Cat"] {
+    expect run_command(command, input: input)
+      == CommandResult { exit_code: 1, stderr: "seatrace: {message}\n" }
+  }
+}
+
 test "the example's report, from a file or from standard input" with scenarios {
   with_tool(() => {
     expect run_command("report squad.csv") == CommandResult { stdout: squad_report }
@@ -71,6 +86,21 @@ test "a bad file ends with a message and no report" with scenarios {
 
     expect run_command("report x")
       == CommandResult { exit_code: 2, stderr: "seatrace: \"x\": no such file or folder\n" }
+  })
+}
+
+test "a time that no boat could row is refused" with scenarios {
+  with_tool(() => {
+    expect run_command("compare - Ann Cat", input: plain).stdout
+      .starts_with("Ann is 2.00 s per 1000 m slower than Cat, by all the evidence.")
+    expect_refusal(
+      plain.replace(":", "."),
+      "line 2: the time is too fast for 1000 m, and should look like 3:21.4 or 201.4",
+    )
+    expect_refusal(
+      plain.replace("3:59", "3:59:00"),
+      "line 5: the time is too slow for 1000 m, and should look like 3:21.4 or 201.4",
+    )
   })
 }
 
