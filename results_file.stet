@@ -38,9 +38,19 @@ spec fn is_race_of(race: Race, rows: [Row]) -> Bool {
     and every row in rows { row.id == race.id and row.distance == race.distance }
 }
 
+// Whether the pace is from 1:40 to 20:00 per 1000 m.
+spec fn is_rowable(time: Seconds, distance: Int) -> Bool {
+  100 * distance * 1_000_000 <= time.units * 1000 <= 1200 * distance * 1_000_000
+}
+
 // Returns the races in the order that they first appear, or fails with a Mistake.
 pub fn parse(text: Str) -> List<Race> fails Mistake {
   claim if succeeds { accounts_for(result, rows_of(read_lines(text))) }
+  claim if succeeds {
+    every race in result {
+      is_rowable(race.first.time, race.distance) and is_rowable(race.second.time, race.distance)
+    }
+  }
 
   races_of(rows_of(read_lines(text)))
 }

@@ -323,6 +323,31 @@ test "a file is read back as the races that it was written from" (
   expect parse(written_file(rows, layout, edit rng)) == races
 }
 
+// At the slowest pace, this takes just under the day that a time may last.
+type ShortCourse = Meters where it <= 71_999
+
+test "a time is refused if, and only if, its pace is outside the limits" (
+  distance: ShortCourse,
+  anywhere: Microseconds,
+  seed: u64,
+) {
+  var rng = random.new(seed)
+  fastest = distance * 100_000
+  slowest = distance * 1_200_000
+  units = each(fastest - 1, fastest, slowest, slowest + 1, anywhere)
+  side = each(0, 1)
+  var times = List.filled(2, written_time(Seconds.units(2 * fastest), edit rng))
+  times[side] = written_time(Seconds.units(units), edit rng)
+
+  found = mistake_in_times(distance, times[0], times[1])
+  if fastest <= units <= slowest {
+    expect found == "none"
+  } else {
+    fault = if units < fastest { "fast" } else { "slow" }
+    expect found.starts_with("line {2 + side}: the time is too {fault} for {distance} m")
+  }
+}
+
 // What a coach might type in a cell by hand, without the quoting that CSV asks for.
 table Stray  | typed: Str {
   ditto      | `"`
