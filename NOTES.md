@@ -12,9 +12,6 @@
 - **Is moving seats within a boat a change in the crew?** Here it is, so such a pair doesn't count.
 - **Should results from different boat classes be scaled?** One rower moves a pair more than an
   eight, but the spec gives no factor. Only distance is scaled, so keep one class to a file.
-- **Should an unlikely time be refused?** Here it isn't, since the spec gives no speeds. So `3.41` is
-  under four seconds, and `3:41:00`, which a spreadsheet may make of `3:41`, is over three hours.
-  The alternative is to refuse a pace that no boat could row.
 - **Should names that nearly match be one rower?** Here O'Neil and O’Neil are two, and so are Işık
   and IŞIK. A `?` for an unknown rower is one person wherever it's typed. The alternative is to
   refuse such names, or to warn of them.
@@ -36,6 +33,8 @@
    one that is.
 7. Nothing in my file is dropped silently. A mistake is refused with its line, and a race that
    gave no comparison is named.
+8. No accepted file has a pace faster than 1:40 or slower than 20:00 per 1000 m, and none is refused
+   for a pace within those limits.
 
 ## Other rules
 
@@ -49,7 +48,8 @@
 - In a file and on the command line, names match whatever their case, their invisible characters and
   the spaces around their words, and keep their first spelling. A cell or a seat with nothing visible
   is blank. The library's `Race` takes names exactly as they are.
-- A time is above 0, at most 24 hours, and no finer than a microsecond. A tolerance is 0 to 86,400.
+- A time is above 0, at most 24 hours, and no finer than a microsecond. Anything else is refused as
+  not being a time, whatever its pace would be. A tolerance is 0 to 86,400.
 - A cox who's listed counts as one of the crew. The two crews of a race may differ in size.
 - Only consecutive races of a session, in the file's order, are listed as a pair that doesn't count.
 - Two comparisons of the same two rowers are a loop of two.

@@ -27,6 +27,12 @@ The results file is CSV in UTF-8, or `-` for standard input. It has a row for ea
 
 Distances are in meters, and a time is `3:41.0` or `221.0`. **List each crew in seat order.**
 
+A file has these limits:
+
+- **A time's pace is from 1:40 to 20:00 per 1000 m,** at its row's distance, and those two paces are
+  allowed. So `3.41` or `3:41:00` for `3:41` is refused, but a wrong time between them is believed.
+  Races that a program gives straight to the library may have any pace.
+
 ## How the results are worked out
 
 - **A pair counts** if it's two races of one session, with the same boats and distance, and the sole

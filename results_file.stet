@@ -22,6 +22,7 @@ type Column = session | race | distance | boat | time | crew
 type Line { number: Int, cells: List<Text> }
 
 type Row { line: Int, id: RaceId, distance: Meters, boat: Boat }
+  claim is_rowable(@boat.time, @distance)
 
 // Whether each row is a boat of one race, and each race is just what its two rows say.
 spec fn accounts_for(races: [Race], rows: [Row]) -> Bool {
@@ -183,6 +184,13 @@ fn read_row(header: Header, typed: Line, edit spellings: Spellings) -> Row {
     message: "the time should look like 3:21.4 or 201.4, and be above 0 and at most 24 hours",
   }
 
+  if pace_fault(time, distance) is some(fault) {
+    fail Mistake {
+      line,
+      message: "the time is too {fault.name} for {distance} m, and should look like 3:21.4 or 201.4",
+    }
+  }
+
   crew = header.cell(typed, :crew).split('/').map(rower => spellings.of(:crew, rower))
   if crew.any(rower => looks_blank(rower)) {
     fail Mistake { line, message: "the crew has a seat with no name" }
@@ -261,6 +269,22 @@ fn parse_time(text: Str) -> FinishTime? {
   }
 
   FinishTime.of(total)
+}
+
+// In seconds per 1000 m. A time beyond these was mistyped, as 3.58 or 3:58:00 is for 3:58.
+const fastest_pace: Seconds = 100
+const slowest_pace: Seconds = 1200
+
+type PaceFault = fast | slow
+
+fn pace_fault(time: FinishTime, distance: Meters) -> PaceFault? {
+  claim (result is none) == is_rowable(time, distance)
+
+  // Multiplying both sides by the distance leaves nothing to round.
+  scaled = i128(time.units) * 1000
+  if scaled < i128(fastest_pace.units) * distance { return :fast }
+  if scaled > i128(slowest_pace.units) * distance { return :slow }
+  none
 }
 
 fn race_of(rows: [Row]) -> Race {

@@ -212,7 +212,10 @@ const names: List<Text> = [
 
 type Microseconds = Int where 1 <= it <= 86_400_000_000
 type CrewSize = Int where 1 <= it <= 4
-data Entry { distance: Meters, times: [Microseconds; 2], crew_sizes: [CrewSize; 2] }
+
+// At the fastest pace, the longest of these takes the whole day that a time may last.
+type Course = Meters where it <= 864_000
+data Entry { distance: Course, times: [Microseconds; 2], crew_sizes: [CrewSize; 2] }
 
 table Separator | char: csv.Separator {
   comma         | ','
@@ -230,6 +233,13 @@ table Extra  | heading: Str {
   semicolons | "a;b;c;d;e;f;g;h;i;j;k"
 }
 
+// Brings a drawn time within the paces that a file may have.
+fn rowable_time(drawn: Microseconds, distance: Course) -> FinishTime {
+  fastest = distance * 100_000
+  slowest = min(distance * 1_200_000, 86_400_000_000)
+  Seconds.units(fastest + (drawn - fastest).floor_mod(slowest - fastest + 1))
+}
+
 fn drawn_races(entries: [Entry], edit rng: random.Rng) -> List<Race> {
   var races = List<Race>()
   for at, entry in entries {
@@ -239,7 +249,7 @@ fn drawn_races(entries: [Entry], edit rng: random.Rng) -> List<Race> {
     boats = List.filled_by(2, side => Boat {
       name: hulls[side],
       crew: copy rowers[4 * side..4 * side + entry.crew_sizes[side]],
-      time: Seconds.units(entry.times[side]),
+      time: rowable_time(entry.times[side], entry.distance),
     })
 
     id = RaceId { session: names[at % 3], name: "{at / 3}" }
