@@ -104,6 +104,22 @@ test "a time that no boat could row is refused" with scenarios {
   })
 }
 
+test "an unknown rower is refused" with scenarios {
+  with_tool(() => {
+    expect_refusal(
+      plain.replace("Ann", each("?", "-", "??")),
+      "line 2: a seat has no letter or digit, and each rower needs a name of their own",
+    )
+  })
+}
+
+test "one letter or digit makes a rower's name, and a boat's needs none" with scenarios {
+  with_tool(() => {
+    (name, typed) = each(("Ann", "Ann?"), ("Ann", "7"), ("Ann", "李"), ("Blue", "?"))
+    expect run_command("report -", input: plain.replace(name, typed)).exit_code == 0
+  })
+}
+
 test "a damaged file is reported on or refused, without a panic or a hang" (
   position: u16,
   new_byte: u8?,
