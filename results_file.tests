@@ -415,6 +415,46 @@ test "a ditto mark is never taken for a name, a distance or a time" (
   expect parse(written_file(rows, layout, edit rng)) fails Mistake { .. }
 }
 
+// Punctuation, symbols, a lone accent, and two fillers that Unicode calls letters but nobody sees.
+const marks = "?-_.*#(…—？؟×🚣\u{301}\u{3164}\u{115f}"
+const letters_and_digits = "aZßЖΩبשक李あ한07٣७７"
+
+test "a seat needs a letter or a digit of some alphabet, and no other name does" (
+  entries: [Entry; 1],
+  layout: Layout,
+  seed: u64,
+) {
+  var rng = random.new(seed)
+  var rows = written_rows(drawn_races(entries, edit rng), layout, edit rng)
+  column = each(Column.session, Column.race, Column.boat, Column.crew)
+  at = rows[0].find(column.name) else panic("the header has every column")
+
+  var chars = List.filled_by(1 + rng.below(4), _ => any_char(marks, edit rng))
+  chars.push('?')
+  is_named = each(false, true)
+  if is_named { chars.push(any_char(letters_and_digits, edit rng)) }
+  rng.shuffle(edit chars)
+  name = chars.map(char => "{char}").join("")
+
+  marked = rows[1 + rng.below(2)][at]
+  for edit row in rows {
+    if row[at] == marked {
+      row[at] = if column == :crew { ["{name} / Kit", "Kit/{name}"][rng.below(2)] } else { name }
+    }
+  }
+
+  found = mistake_in(written_file(rows, layout, edit rng))
+  if column == :crew and not is_named {
+    expect found.ends_with("each rower needs a name of their own")
+  } else {
+    expect found == "none"
+  }
+}
+
+fn any_char(chars: Str, edit rng: random.Rng) -> Char {
+  chars.char_list()[rng.below(chars.char_count())]
+}
+
 // Pasting from a web page, a chat or a list of contacts can bring any of these along.
 const invisibles: List<Text> = [
   "\u{ad}",
