@@ -13,8 +13,7 @@
 - **Should results from different boat classes be scaled?** One rower moves a pair more than an
   eight, but the spec gives no factor. Only distance is scaled, so keep one class to a file.
 - **Should names that nearly match be one rower?** Here O'Neil and O’Neil are two, and so are Işık
-  and IŞIK. A `?` for an unknown rower is one person wherever it's typed. The alternative is to
-  refuse such names, or to warn of them.
+  and IŞIK. The alternative is to refuse such names, or to warn of them.
 - **Should `compare` follow the table's rounding?** Here it rounds the exact margin, and the table
   rounds each time behind. So they can differ by 0.01, and rowers who are 0.504 and 0.506 behind are
   level by `compare`, but have different places.
@@ -48,6 +47,8 @@
 - In a file and on the command line, names match whatever their case, their invisible characters and
   the spaces around their words, and keep their first spelling. A cell or a seat with nothing visible
   is blank. The library's `Race` takes names exactly as they are.
+- The letter or digit that a seat needs has to be visible. Other signs for numbers, such as ② or ½,
+  aren't digits.
 - A time is above 0, at most 24 hours, and no finer than a microsecond. Anything else is refused as
   not being a time, whatever its pace would be. A tolerance is 0 to 86,400.
 - A cox who's listed counts as one of the crew. The two crews of a race may differ in size.

@@ -32,6 +32,8 @@ A file has these limits:
 - **A time's pace is from 1:40 to 20:00 per 1000 m,** at its row's distance, and those two paces are
   allowed. So `3.41` or `3:41:00` for `3:41` is refused, but a wrong time between them is believed.
   Races that a program gives straight to the library may have any pace.
+- **Each rower needs a name of their own,** with a letter or a digit of any alphabet. So `?` is
+  refused in a seat, but a word such as "visitor" is one rower wherever it's typed.
 
 ## How the results are worked out
 

@@ -196,6 +196,14 @@ fn read_row(header: Header, typed: Line, edit spellings: Spellings) -> Row {
     fail Mistake { line, message: "the crew has a seat with no name" }
   }
 
+  // Every ? would be the same rower, and would link people who were never compared.
+  if not crew.all(rower => has_letter_or_digit(rower)) {
+    fail Mistake {
+      line,
+      message: "a seat has no letter or digit, and each rower needs a name of their own",
+    }
+  }
+
   Row { line, id, distance, boat: Boat { name, crew, time } }
 }
 
@@ -248,6 +256,13 @@ fn key_of(typed: Str) -> Text {
 fn is_unseen(char: Char) -> Bool { char.is_space() or unicode.is_default_ignorable(char) }
 
 fn looks_blank(typed: Str) -> Bool { typed.chars.all(char => is_unseen(char)) }
+
+// A few letters are fillers that can't be seen, so they don't count.
+fn has_letter_or_digit(typed: Str) -> Bool {
+  typed.chars.any(
+    char => (unicode.is_letter(char) or unicode.is_digit(char)) and not is_unseen(char)
+  )
+}
 
 fn tidy_name(typed: Str) -> Text { unicode.words(typed).join(" ") }
 
