@@ -72,6 +72,15 @@ test "a character that can't be seen doesn't make another rower" {
   expect find_name(["Bea", "Ann Lee"], typed) == "Ann Lee"
 }
 
+test "a curly apostrophe doesn't make another rower" {
+  spellings = ["O'Neil", "O‘Neil", "O’Neil"]
+  first = each(spellings)
+  typed = each(spellings)
+  text = "{header}Mon,1,1000,Blue,200,{first} / Bea\nMon,1,1000,Red,200,{typed} / Dee\n"
+  expect mistake_in(text) == "line 3: in Mon #1, {first} is in two seats at once"
+  expect find_name(["Bea", first], typed) == first
+}
+
 test "a name that can't be seen is blank" {
   expect mistake_in_row("Mon,1,1000,\u{200b},200,Bea") == "line 3: the boat is blank"
   expect mistake_in_row("Mon,1,1000,Red,200,Bea / \u{200b}")

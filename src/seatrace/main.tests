@@ -120,6 +120,37 @@ test "one letter or digit makes a rower's name, and a boat's needs none" with sc
   })
 }
 
+test "a curly apostrophe doesn't hide a contradiction" with scenarios {
+  input = """
+    session,race,distance,boat,time,crew
+    Mon,1,1000,Blue,3:41,O'Neil / Bea
+    Mon,1,1000,Red,3:43,Cat / Dee
+    Mon,2,1000,Blue,3:45,Cat / Bea
+    Mon,2,1000,Red,3:43,O'Neil / Dee
+    Tue,1,1000,Blue,3:41,O’Neil / Bea
+    Tue,1,1000,Red,3:43,Cat / Dee
+    Tue,2,1000,Blue,3:39,Cat / Bea
+    Tue,2,1000,Red,3:45,O’Neil / Dee
+    """
+  with_tool(() => {
+    output = run_command("report -", input: input).stdout
+    expect output.starts_with("""
+      Margins are in seconds per 1000 m.
+
+      Group 1 (in dispute: see the contradictions)
+        Place  Rower   Behind  Comparisons
+            1  Cat       0.00            2
+            1  O'Neil    0.00            2
+
+      Not ranked
+      """)
+    expect output.contains("1 contradiction at")
+    expect output.contains("Loop 1 is out by 4.00, which is more than the 1 allowed")
+    expect run_command("compare - o’neil Cat", input: input).stdout
+      .starts_with("O'Neil and Cat are level.")
+  })
+}
+
 test "a damaged file is reported on or refused, without a panic or a hang" (
   position: u16,
   new_byte: u8?,
