@@ -214,9 +214,9 @@ test "any time is read or refused without a panic" (text: Text) { _ = parse_time
 
 // What follows writes races out as a coach might, and expects to read the same races back.
 
-// Among them they have every separator, a quote, a space and letters that aren't ASCII.
+// Among them they have every separator, quotes, apostrophes, a space and letters that aren't ASCII.
 const names: List<Text> = [
-  "Ann Lee", "Zoë", "Smith, J", "a;b", "x|y", "Jo \"Stroke\" Ng", "7", "李",
+  "Ann Lee", "Zoë O'Neil", "Smith, J", "a;b", "x|y", "Jo \"Stroke\" Ng", "7", "李", "‘t Hart’s",
 ]
 
 type Microseconds = Int where 1 <= it <= 86_400_000_000
@@ -478,13 +478,15 @@ const invisibles: List<Text> = [
   "\u{feff}",
 ]
 
+const apostrophes = "'‘’"
+
 // Types the name in another way that a reader would take for the same.
 fn respelled(name: Str, edit rng: random.Rng) -> Text {
   var text = ""
   for char in unicode.nfd(if rng.below(2) == 0 { unicode.upper(name) } else { name }).chars {
     if rng.below(4) == 0 { text.add(invisibles[rng.below(invisibles.size)]) }
     if char == ' ' { text.add(["", " ", "\u{a0}"][rng.below(3)]) }
-    text.push_char(char)
+    text.push_char(if apostrophes.chars.has(char) { any_char(apostrophes, edit rng) } else { char })
   }
 
   text
