@@ -12,8 +12,6 @@
 - **Is moving seats within a boat a change in the crew?** Here it is, so such a pair doesn't count.
 - **Should results from different boat classes be scaled?** One rower moves a pair more than an
   eight, but the spec gives no factor. Only distance is scaled, so keep one class to a file.
-- **Should names that nearly match be one rower?** Here O'Neil and O’Neil are two, and so are Işık
-  and IŞIK. The alternative is to refuse such names, or to warn of them.
 - **Should `compare` follow the table's rounding?** Here it rounds the exact margin, and the table
   rounds each time behind. So they can differ by 0.01, and rowers who are 0.504 and 0.506 behind are
   level by `compare`, but have different places.
@@ -44,9 +42,9 @@
   quotes, since it would hide races: one of its lines has numbers among other cells, and without
   the quotes, two lines would each have enough cells for a row.
 - A race is known by its session and its name, and has exactly two rows, anywhere in the file.
-- In a file and on the command line, names match whatever their case, their invisible characters and
-  the spaces around their words, and keep their first spelling. A cell or a seat with nothing visible
-  is blank. The library's `Race` takes names exactly as they are.
+- In a file and on the command line, names match whatever their case, their invisible characters, the
+  spaces around their words and whether an apostrophe is ', ‘ or ’, and keep their first spelling. A
+  cell or a seat with nothing visible is blank. The library's `Race` takes names exactly as they are.
 - The letter or digit that a seat needs has to be visible. Other signs for numbers, such as ② or ½,
   aren't digits.
 - A time is above 0, at most 24 hours, and no finer than a microsecond. Anything else is refused as

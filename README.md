@@ -34,6 +34,8 @@ A file has these limits:
   Races that a program gives straight to the library may have any pace.
 - **Each rower needs a name of their own,** with a letter or a digit of any alphabet. So `?` is
   refused in a seat, but a word such as "visitor" is one rower wherever it's typed.
+- **Names match whatever their case, spacing or apostrophes** (', ‘ or ’). Other near spellings, such
+  as Işık and IŞIK, or Zoe and Zoë, are different rowers.
 
 ## How the results are worked out
 

@@ -243,11 +243,13 @@ pub fn find_name(names: [Text], typed: Str) -> Text? {
   try names.first_where(name => key_of(name) == key)
 }
 
-// Two spellings have one key if they differ only in case, in spacing or in what can't be seen.
+// Two spellings have one key if they differ only in case, in spacing, in the curl of an apostrophe
+// or in what can't be seen.
 fn key_of(typed: Str) -> Text {
   var visible = ""
   for char in typed.chars {
-    if not unicode.is_default_ignorable(char) { visible.push_char(char) }
+    if unicode.is_default_ignorable(char) { continue }
+    visible.push_char(if char is '‘' | '’' { '\'' } else { char })
   }
 
   unicode.name_key(tidy_name(visible))
