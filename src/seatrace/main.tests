@@ -151,6 +151,32 @@ test "a curly apostrophe doesn't hide a contradiction" with scenarios {
   })
 }
 
+const line_break = "a quote isn't closed on this line, so close the quote or remove the line break"
+
+test "a note may be quoted, but has to stay on its line" with scenarios {
+  noted = plain.replace("\n", ",\n").replace("crew,", "crew,note") + ","
+  with_tool(() => {
+    for note in [`"gusty, cold"`, `"rigged at 62"" span"`] {
+      expect run_command("report -", input: noted.replace("Cat / Dee,", "Cat / Dee,{note}"))
+        == run_command("report -", input: plain)
+    }
+
+    input = noted.replace("Cat / Dee,", "Cat / Dee,\"gusty\nthen calm\"")
+    expect_refusal(input, "line 3: {line_break}")
+  })
+}
+
+test "stray quotes can't hide rows that are short of cells" with scenarios {
+  input = """
+    session,race,distance,boat,time,crew,note,rate
+    Mon,1,1000,Blue,3:41,Ann / Bea,,
+    Mon,1,1000,Red,3:43,Cat / Dee,"gusty
+    Mon,2,1000,Blue,3:45,Cat / Bea
+    Mon,2,1000,Red,3:43,Ann / Dee,",
+    """
+  with_tool(() => expect_refusal(input, "line 3: {line_break}"))
+}
+
 test "a damaged file is reported on or refused, without a panic or a hang" (
   position: u16,
   new_byte: u8?,
