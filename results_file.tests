@@ -323,6 +323,10 @@ fn written_file(take rows: List<List<Text>>, layout: Layout, edit rng: random.Rn
     rows.insert(rng.below(rows.size + 1), blank)
   }
 
+  csv_text(rows, layout)
+}
+
+fn csv_text(rows: [List<Text>], layout: Layout) -> Text {
   var text = ""
   for row in rows {
     csv.add_exact_row(edit text, row, layout.separator.char, layout.line_ending)
@@ -400,6 +404,42 @@ test "stray quotes in other columns get a file refused, or leave it all of its r
     found = parse(text) catch _ { continue }
     expect found.size == races.size and races.all(race => found.has(race))
   }
+}
+
+test "whatever its quotes, a file is refused or has a boat for each line that isn't blank" (
+  seed: u64,
+) {
+  var rng = random.new(seed)
+
+  // Most such files are refused, so each run tries many.
+  for _ in 0..500 {
+    var lines: List<Text> = ["{header.trim()},note,rate"]
+    for at in 0..4 { lines.push("Mon,{at / 2},1000,boat{at},200,rower{at},,") }
+    for _ in 0..rng.below(3) { lines.insert(1 + rng.below(lines.size), ",,,,,,,") }
+    for edit line in lines {
+      if rng.below(3) == 0 { line.truncate(line.size - rng.below(3)) }
+      if rng.below(3) == 0 { line.insert(line.size - rng.below(2), "\"") }
+    }
+
+    found = parse(lines.join("\n")) catch _ { continue }
+    expect 2 * found.size == lines[1..].count(line => line.has('0'))
+  }
+}
+
+const line_break = "a quote isn't closed on this line, so close the quote or remove the line break"
+
+test "a line break in any cell is refused, with the line that its row starts on" (
+  entries: [Entry; 2],
+  layout: Layout,
+  seed: u64,
+) {
+  var rng = random.new(seed)
+  var rows = written_rows(drawn_races(entries, edit rng), layout, edit rng)
+  rows.insert(rng.below(rows.size + 1), List.filled(rows[0].size, ""))
+  at = each(0..6)
+  edit cell = rows[at][rng.below(rows[at].size)]
+  cell = "{cell}{each("\n", "\r\n", "\r")}{["", " ", "calm"][rng.below(3)]}"
+  expect mistake_in(csv_text(rows, layout)) == "line {at + 1}: {line_break}"
 }
 
 test "a ditto mark is never taken for a name, a distance or a time" (
