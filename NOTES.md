@@ -32,15 +32,16 @@
    gave no comparison is named.
 8. No accepted file has a pace faster than 1:40 or slower than 20:00 per 1000 m, and none is refused
    for a pace within those limits.
+9. No row of my file vanishes, whatever quotes are in it: every line below the header that isn't a
+   blank row is a boat in a race, or the file is refused.
 
 ## Other rules
 
 - Columns may come in any order, others are ignored, and semicolons, tabs or bars may separate them.
   The header decides which, and names each of the six once. No cell of the six may be blank, though
   a whole row may. A ditto mark, which is a cell or a seat of just quotation marks, is refused.
-- A quoted cell may have line breaks. But it's refused if it looks like rows between two stray
-  quotes, since it would hide races: one of its lines has numbers among other cells, and without
-  the quotes, two lines would each have enough cells for a row.
+- A line ends with LF or CR LF. A lone CR is refused, and inside quotes it counts as a line break. A
+  row is refused for a line break even if it's otherwise blank.
 - A race is known by its session and its name, and has exactly two rows, anywhere in the file.
 - In a file and on the command line, names match whatever their case, their invisible characters, the
   spaces around their words and whether an apostrophe is ', ‘ or ’, and keep their first spelling. A

@@ -36,6 +36,8 @@ A file has these limits:
   refused in a seat, but a word such as "visitor" is one rower wherever it's typed.
 - **Names match whatever their case, spacing or apostrophes** (', ‘ or ’). Other near spellings, such
   as Işık and IŞIK, or Zoe and Zoë, are different rowers.
+- **Each row is one line.** A cell may be quoted, but one with a line break is refused, in any column
+  or in the header. So a note can't have several lines.
 
 ## How the results are worked out
 

@@ -18,7 +18,7 @@ Mistake is Shown {
 
 type Column = session | race | distance | boat | time | crew
 
-// A row as it was typed, and the number of the line that it starts on.
+// A row as it was typed, and the number of its line.
 type Line { number: Int, cells: List<Text> }
 
 type Row { line: Int, id: RaceId, distance: Meters, boat: Boat }
@@ -65,67 +65,61 @@ fn races_of(rows: [Row]) -> List<Race> {
   rows.group_by(row => row.id).map((_, boats) => race_of(boats))
 }
 
-// Returns the lines that aren't blank, starting with the header.
+// Returns the lines that aren't blank, starting with the header. Each is read by itself, because to
+// CSV two stray quotes, such as ditto marks, are one cell, which hides the rows between them.
 fn read_lines(text: Str) -> List<Line> {
-  separator = separator_of(text)
-  var reader = csv.reader(text, separator), lines = List<Line>()
-  loop {
-    next = next_line(edit reader) catch e {
-      fail Mistake { line: e.line, message: "{e.kind.message()}" }
+  typed_lines = text.lines()
+  separator = separator_of(typed_lines)
+  var lines = List<Line>()
+  for at, typed in typed_lines {
+    number = at + 1
+    cells = cells_of(typed, separator) catch e {
+      fail Mistake { line: number, message: advice(e.kind) }
     }
 
-    line = next else return lines
-    if line.has_runaway_quote(separator) {
-      fail Mistake { line: line.number, message: "a quote here runs on into the rows below" }
-    }
+    if not is_blank_row(cells) { lines.push(Line { number, cells }) }
+  }
 
-    lines.push(line)
+  lines
+}
+
+fn cells_of(line: Str, separator: csv.Separator) -> List<Text> {
+  // The plain reader would drop a byte-order mark from the start of every line.
+  var reader = csv.reader_with_blank_lines(line, separator)
+  if not reader.next() { return [] }
+
+  // CSV allows a lone CR within quotes, but an editor shows it as the end of the line.
+  if line.has('\r') { fail csv.ParseError { line: 1, kind: :unclosed_quote } }
+  reader.row
+}
+
+fn advice(kind: csv.ErrorKind) -> Text {
+  match kind {
+    :unclosed_quote =>
+      "a quote isn't closed on this line, so close the quote or remove the line break"
+    else => "{kind.message()}"
   }
 }
 
-// To CSV, two stray quotes, such as ditto marks, are one cell, which hides the races between them.
-// It has part of a row in it, and without its quotes there would be two or more whole rows here.
-fn Line.has_runaway_quote(self, separator: csv.Separator) -> Bool {
-  for column, cell in @cells {
-    if not cell.has('\n') or not cell.lines().any(part => is_like_results(part, separator)) {
-      continue
-    }
-
-    // Line breaks in the other cells may be real ones.
-    var cells = @cells.map(other => other.replace("\n", " "))
-    cells[column] = cell
-    lines = cells.join("{Char(separator)}").lines()
-    if lines.count(line => line.split(separator).count() >= @cells.size) > 1 { return true }
-  }
-
-  false
-}
-
-// Results have numbers among other cells, where a note is likelier to be all words or all numbers.
-fn is_like_results(text: Str, separator: csv.Separator) -> Bool {
-  cells = text.split(separator).map(cell => unicode.trim(cell))
-  numbers = cells.count(cell => parse_time(cell) is not none or parse_distance(cell) is not none)
-  0 < numbers < cells.size
-}
-
-fn next_line(edit reader: csv.Reader) -> Line? {
-  while reader.next() {
-    // A spreadsheet saves an empty row as a line of commas.
-    if reader.row.all(cell => looks_blank(cell)) { continue }
-    return Line { number: reader.line, cells: reader.row }
-  }
-
-  none
-}
+// A spreadsheet saves an empty row as a line of commas.
+fn is_blank_row(cells: [Text]) -> Bool { cells.all(cell => looks_blank(cell)) }
 
 const separators: List<csv.Separator> = [',', ';', '\t', '|']
 
 // The one that finds the most of the six columns in the header.
-fn separator_of(text: Str) -> csv.Separator {
+fn separator_of(lines: [Str]) -> csv.Separator {
   separators.max_by(separator => {
-    var reader = csv.reader(text, separator)
-    header = (next_line(edit reader) catch _ { none }) else return 0
-    Column.all.count(column => header.cells.any(heading => column.has_heading(heading)))
+    for line in lines {
+      // One that gets as far as an open quote beats one that doesn't, so that's what is reported.
+      cells = cells_of(line, separator) catch e {
+        return if e.kind == :unclosed_quote { 1 } else { 0 }
+      }
+
+      if is_blank_row(cells) { continue }
+      return Column.all.count(column => cells.any(heading => column.has_heading(heading)))
+    }
+
+    0
   }) else panic("there are separators")
 }
 

@@ -3,6 +3,8 @@ import ./src/fixtures { race }
 
 const header = "session,race,distance,boat,time,crew\n"
 
+const open_quote = "a quote isn't closed on this line, so close the quote or remove the line break"
+
 fn mistake_in(text: Str) -> Text {
   _ = parse(text) catch e { return "{e}" }
   "none"
@@ -142,7 +144,7 @@ test "a mistake is refused with its line" {
     == "line 3: in Mon #1, both boats are called Blue"
   expect mistake_in_row("Mon,1,1000,Red,200,ANN")
     == "line 3: in Mon #1, Ann is in two seats at once"
-  expect mistake_in_row("Mon,1,1000,Red,200,\"Bea") == "line 3: a quote isn't closed"
+  expect mistake_in_row("Mon,1,1000,Red,200,\"Bea") == "line 3: {open_quote}"
   expect mistake_in_row("Mon,1,1000,Red,200,Bea,Cat").starts_with("line 3: ")
 }
 
@@ -154,7 +156,7 @@ test "two ditto marks can't make the race between them vanish" {
     Mon,2,1000,Blue,200,Bea,windy
     Mon,2,1000,Red,201,Ann,"
     """
-  expect mistake_in(text) == "line 3: a quote here runs on into the rows below"
+  expect mistake_in(text) == "line 3: {open_quote}"
 }
 
 test "a race can't vanish between several ditto marks, or after a note with a comma" {
@@ -166,10 +168,10 @@ test "a race can't vanish between several ditto marks, or after a note with a co
     Mon,2,1000,Blue,200,Bea,tail,chop,windy
     Mon,2,1000,Red,201,Ann,{lower}
     """
-  expect mistake_in(text) == "line 3: a quote here runs on into the rows below"
+  expect mistake_in(text) == "line 3: {open_quote}"
 }
 
-test "a note of several lines isn't taken for a row because of its commas" {
+test "a note of several lines is refused, even if it looks nothing like a row" {
   note = each(
     "Seen:\nrush, check, late catches, a crab, wash, wind, rain",
     "Rates\n30,31,32,32,33,34,36",
@@ -179,7 +181,7 @@ test "a note of several lines isn't taken for a row because of its commas" {
     Mon,1,1000,Blue,200,Ann,"{note}"
     Mon,1,1000,Red,201,Bea,
     """
-  expect parse(text) == [race("1", "Ann", 200, "Bea", 201)]
+  expect mistake_in(text) == "line 2: {open_quote}"
 }
 
 test "two ditto marks are refused in any column and any two rows" {
@@ -192,7 +194,7 @@ test "two ditto marks are refused in any column and any two rows" {
   rows[lower][column] = "\""
   separator = each(",", ";")
   text = rows.map(row => row.join(separator)).join(each("\n", "\r\n"))
-  expect mistake_in(text) == "line {upper + 1}: a quote here runs on into the rows below"
+  expect mistake_in(text) == "line {upper + 1}: {open_quote}"
 }
 
 test "a ditto mark that a spreadsheet saved can't pair the races of two sessions" {
@@ -290,12 +292,12 @@ fn written_cell(heading: Str, race: Race, boat: Boat, edit rng: random.Rng) -> T
   }
 }
 
-// It's blank, a word, or lines of words with any number of separators between them.
+// It's blank, a word, or words with any number of separators between them.
 fn written_note(edit rng: random.Rng) -> Text {
   if rng.below(3) > 0 { return ["", "calm"][rng.below(2)] }
 
   between = [", ", "; ", "\t", "|"][rng.below(4)]
-  List.filled_by(1 + rng.below(3), _ => "gusty{between}".repeat(rng.below(12)) + "calm").join("\n")
+  "gusty{between}".repeat(rng.below(12)) + "calm"
 }
 
 // The columns are in any order, and each race's second row is anywhere after its first.
@@ -426,8 +428,6 @@ test "whatever its quotes, a file is refused or has a boat for each line that is
   }
 }
 
-const line_break = "a quote isn't closed on this line, so close the quote or remove the line break"
-
 test "a line break in any cell is refused, with the line that its row starts on" (
   entries: [Entry; 2],
   layout: Layout,
@@ -439,7 +439,7 @@ test "a line break in any cell is refused, with the line that its row starts on"
   at = each(0..6)
   edit cell = rows[at][rng.below(rows[at].size)]
   cell = "{cell}{each("\n", "\r\n", "\r")}{["", " ", "calm"][rng.below(3)]}"
-  expect mistake_in(csv_text(rows, layout)) == "line {at + 1}: {line_break}"
+  expect mistake_in(csv_text(rows, layout)) == "line {at + 1}: {open_quote}"
 }
 
 test "a ditto mark is never taken for a name, a distance or a time" (

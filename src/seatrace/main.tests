@@ -151,7 +151,7 @@ test "a curly apostrophe doesn't hide a contradiction" with scenarios {
   })
 }
 
-const line_break = "a quote isn't closed on this line, so close the quote or remove the line break"
+const open_quote = "a quote isn't closed on this line, so close the quote or remove the line break"
 
 test "a note may be quoted, but has to stay on its line" with scenarios {
   noted = plain.replace("\n", ",\n").replace("crew,", "crew,note") + ","
@@ -162,7 +162,7 @@ test "a note may be quoted, but has to stay on its line" with scenarios {
     }
 
     input = noted.replace("Cat / Dee,", "Cat / Dee,\"gusty\nthen calm\"")
-    expect_refusal(input, "line 3: {line_break}")
+    expect_refusal(input, "line 3: {open_quote}")
   })
 }
 
@@ -174,7 +174,7 @@ test "stray quotes can't hide rows that are short of cells" with scenarios {
     Mon,2,1000,Blue,3:45,Cat / Bea
     Mon,2,1000,Red,3:43,Ann / Dee,",
     """
-  with_tool(() => expect_refusal(input, "line 3: {line_break}"))
+  with_tool(() => expect_refusal(input, "line 3: {open_quote}"))
 }
 
 test "a damaged file is reported on or refused, without a panic or a hang" (
