@@ -83,8 +83,11 @@ Proved, for every call that returns:
 - Every loop of those comparisons that disagrees at the given tolerance shares a comparison with a
   reported loop. A group, and an estimate within it, is in dispute exactly when one of its loops
   disagrees. Here each margin in a loop is rounded down to the microsecond.
-- If a file is accepted, each row that was read below the header is a boat of one race, and each
-  race is just what its two rows say. This starts from the rows, so see below for reading them.
+- If a file is accepted, each line below the header is a blank row or a boat of one race, and each
+  race is just what its two rows say. Splitting one line into cells, telling that they're blank and
+  reading them are only tested.
+- No race of an accepted file has a pace outside the limits, and the check of a pace passes every one
+  within them.
 
 Checked on every call, so that a fault would stop the program and not give a wrong answer:
 
@@ -102,10 +105,10 @@ Only tested:
   four. It's compared with a search of every loop on small squads.
 - Places and the order of ties, that a chain is a shortest one, and which invalid pairs are listed
   and why.
-- Splitting a file into rows and cells, passing over blank rows, reading names, times and distances,
-  and that a well-formed file is accepted. Drawn races are written in many layouts and spellings,
-  and read back.
-- That ditto marks and stray quotes can't hide a race or become a name.
+- Splitting a line into cells, telling a blank row, reading names, times and distances, and that a
+  well-formed file is accepted at any pace within the limits. Drawn races are written in many layouts
+  and spellings, and read back.
+- That a ditto mark, a seat with no letter or digit, and a line break in a cell are refused.
 - That the report shows what the analysis holds, and that the command passes on the file and the
   tolerance.
 

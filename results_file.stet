@@ -68,6 +68,14 @@ fn races_of(rows: [Row]) -> List<Race> {
 // Returns the lines that aren't blank, starting with the header. Each is read by itself, because to
 // CSV two stray quotes, such as ditto marks, are one cell, which hides the rows between them.
 fn read_lines(text: Str) -> List<Line> {
+  // Each line of the text is a blank row, or is returned with just its own cells.
+  claim if succeeds {
+    every at, typed in text.lines() {
+      cells = cells_of(typed, separator_of(text.lines()))
+      is_blank_row(cells) or any line in result { line.number == at + 1 and line.cells == cells }
+    }
+  }
+
   typed_lines = text.lines()
   separator = separator_of(typed_lines)
   var lines = List<Line>()
