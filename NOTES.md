@@ -2,19 +2,7 @@
 
 ## Open questions about the spec
 
-- **Is the tolerance for a whole loop, or for each comparison in it?** Here it's for each
-  comparison: a loop of three disagrees when it fails to close by more than three tolerances. So
-  "clearly beat" means "by more than the tolerance". With one allowance for a whole loop, honest
-  noise would flag any loop that's long enough, and no quick search could promise to find one. But at
-  the default, three rowers who each beat the next by 1 s over 2000 m aren't reported.
-- **Which races may be paired?** Any two of one session, and not only neighbors, because coaches
-  often undo one swap as they make the next. Races of different sessions are never paired.
-- **Is moving seats within a boat a change in the crew?** Here it is, so such a pair doesn't count.
-- **Should results from different boat classes be scaled?** One rower moves a pair more than an
-  eight, but the spec gives no factor. Only distance is scaled, so keep one class to a file.
-- **Should `compare` follow the table's rounding?** Here it rounds the exact margin, and the table
-  rounds each time behind. So they can differ by 0.01, and rowers who are 0.504 and 0.506 behind are
-  level by `compare`, but have different places.
+None.
 
 ## Rules that must always hold
 
@@ -50,11 +38,18 @@
   aren't digits.
 - A time is above 0, at most 24 hours, and no finer than a microsecond. Anything else is refused as
   not being a time, whatever its pace would be. A tolerance is 0 to 86,400.
+- Any two races of one session may be paired, and races of different sessions never are.
+- Moving seats within a boat is a change in the crew, so such a pair doesn't count.
+- Only distance is scaled, and boat classes aren't, so a file should keep to one class.
 - A cox who's listed counts as one of the crew. The two crews of a race may differ in size.
 - Only consecutive races of a session, in the file's order, are listed as a pair that doesn't count.
+- The tolerance is for each comparison, and not for a whole loop. So at the default, three rowers who
+  each beat the next by 1 s over 2000 m aren't reported.
 - Two comparisons of the same two rowers are a loop of two.
 - A loop that's out by exactly what's allowed doesn't disagree. Each of its margins is first rounded
   down to the microsecond, so rounding never makes it disagree.
 - What a loop is out by is shown to the hundredth, or in full if it would then look allowed.
 - Rowers whose times behind round to the same hundredth share a place, and are listed by name.
+- `compare` rounds the exact margin, and the table rounds each time behind. So they can differ by
+  0.01, and rowers who are 0.504 and 0.506 behind are level by `compare`, but have different places.
 - Groups are numbered by the name in each that sorts first, which says nothing about speed.

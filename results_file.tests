@@ -83,6 +83,12 @@ test "a curly apostrophe doesn't make another rower" {
   expect find_name(["Bea", first], typed) == first
 }
 
+test "other near spellings are different rowers" {
+  (one, other) = each(("Işık", "IŞIK"), ("Zoe", "Zoë"), ("O'Neil", "ONeil"))
+  text = "{header}Mon,1,1000,Blue,200,{one}\nMon,1,1000,Red,201,{other}\n"
+  expect parse(text) == [race("1", one, 200, other, 201)]
+}
+
 test "a name that can't be seen is blank" {
   expect mistake_in_row("Mon,1,1000,\u{200b},200,Bea") == "line 3: the boat is blank"
   expect mistake_in_row("Mon,1,1000,Red,200,Bea / \u{200b}")
