@@ -2,7 +2,9 @@
 
 ## Open questions about the spec
 
-None.
+- For the next swap, can a pair's margin be negative? Rowers who share a place are listed by name, so
+  the earlier one can be 0.01 slower by `compare`. For now that counts as -0.01, since it leaves the
+  earlier one further from earning the seat.
 
 ## Rules that must always hold
 
@@ -22,6 +24,9 @@ None.
    for a pace within those limits.
 9. No row of my file vanishes, whatever quotes are in it: every line below the header that isn't a
    blank row is a boat in a race, or the file is refused.
+10. However the close calls fall, a pick stands: every order of the candidates that keeps the clear
+    margins seats all who are in, and none who are out.
+11. Nobody is clearly faster than a rower to whom no chain links them.
 
 ## Other rules
 
@@ -53,3 +58,8 @@ None.
 - `compare` rounds the exact margin, and the table rounds each time behind. So they can differ by
   0.01, and rowers who are 0.504 and 0.506 behind are level by `compare`, but have different places.
 - Groups are numbered by the name in each that sorts first, which says nothing about speed.
+- A margin or a give-or-take that's exactly between two hundredths rounds to the even one. Whether a
+  margin is clear goes by the two numbers that `compare` prints, and not by the table.
+- The tolerance that a group needs has no upper limit, though the one that I set does.
+- The next swap follows its rule even if one of the two is already in or out.
+- `pick` reports a mistake in the file before a wrong name or a SEATS that's out of range.
