@@ -7,6 +7,7 @@ part src/proofs/seat_race
 
 import ./src/chains
 import ./src/contradictions
+import ./src/disputes
 import ./src/groups
 import ./src/loops
 import ./src/pairing
@@ -121,6 +122,13 @@ pub fn Analysis.is_disputed(self, group: Group) -> Bool {
   }
 
   @contradictions.any(found => found.steps.any(step => group.has(step.rower)))
+}
+
+// The least tolerance, in whole hundredths, at which none of the group's loops disagrees.
+pub fn Analysis.needed_tolerance(self, group: Group) -> Seconds {
+  claim disputes.is_needed(result, group.own(@standings.comparisons))
+
+  disputes.needed_tolerance(group.own(@standings.comparisons))
 }
 
 // `margin` is how many seconds per 1000 m one rower is faster than another, by all the evidence.

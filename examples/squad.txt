@@ -15,6 +15,7 @@ Not ranked, since they're in no comparison
   Fay
 
 1 contradiction at a tolerance of 0.5 for each comparison.
+Group 1 needs a tolerance of 1.50.
 
 Loop 1 is out by 4.50, which is more than the 1.5 allowed
   Mon #1 and #2  Ann beat Cat by 2.00  the gap moved 4 s over 1000 m

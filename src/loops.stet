@@ -6,6 +6,7 @@ import ./races { Seconds }
 import ./swaps { Comparison }
 
 // How far one comparison may be off, in seconds per 1000 m. A loop is allowed that for each step.
+// This is what a coach may set. A dispute can need more, so the functions here take any Seconds.
 pub type Tolerance = Seconds where 0 <= it <= 86_400
 
 pub spec fn is_step_of(step: Comparison, comparisons: [Comparison]) -> Bool {
@@ -35,13 +36,17 @@ spec fn total_margin(steps: [Comparison]) -> Int { steps.sum(step => exact_margi
 
 // Whether the steps lead back to the first rower, and make them faster than themselves by more than
 // the tolerance explains.
-pub spec fn disagrees(steps: [Comparison], tolerance: Tolerance) -> Bool {
+pub spec fn disagrees(steps: [Comparison], tolerance: Seconds) -> Bool {
   is_chain(steps)
     and steps[steps.size - 1].rival == steps[0].rower
     and total_margin(steps) > steps.size * tolerance.units
 }
 
-pub fn is_disagreeing(steps: [Comparison], tolerance: Tolerance) -> Bool {
+pub spec fn has_bad_loop(comparisons: [Comparison], tolerance: Seconds) -> Bool {
+  any path: List<Comparison> { disagrees(path, tolerance) and is_made_of(path, comparisons) }
+}
+
+pub fn is_disagreeing(steps: [Comparison], tolerance: Seconds) -> Bool {
   claim result == disagrees(steps, tolerance)
 
   var rower = (steps.last() else return false).rival, total = 0
@@ -59,14 +64,12 @@ pub fn is_disagreeing(steps: [Comparison], tolerance: Tolerance) -> Bool {
 }
 
 // How many microseconds of a step's margin are more than the tolerance explains.
-pub fn excess(step: Comparison, tolerance: Tolerance) -> Int {
-  step.margin().units - tolerance.units
-}
+pub fn excess(step: Comparison, tolerance: Seconds) -> Int { step.margin().units - tolerance.units }
 
 // Whether no loop of these steps disagrees. It looks for a deficit for each rower that explains
 // every step to within the tolerance, by Bellman-Ford. Deficits settle within a round for each
 // rower, unless a loop that disagrees keeps raising them.
-pub fn all_agree(steps: [Comparison], tolerance: Tolerance) -> Bool {
+pub fn all_agree(steps: [Comparison], tolerance: Seconds) -> Bool {
   claim if result {
     every path: List<Comparison> {
       if every step in path { steps.has(step) } { not disagrees(path, tolerance) }
@@ -101,12 +104,12 @@ type Deficits { by_rower: Map<Text, i128> = Map() }
 
 fn Deficits.of(self, rower: Str) -> i128 { @by_rower.get(rower) else 0 }
 
-fn Deficits.explains(self, step: Comparison, tolerance: Tolerance) -> Bool {
+fn Deficits.explains(self, step: Comparison, tolerance: Seconds) -> Bool {
   @of(step.rival) >= @of(step.rower) + excess(step, tolerance)
 }
 
 // If each step of a chain is explained, so is the whole chain. Around a loop, the deficits cancel.
-proof fn deficits_add_up(deficits: Deficits, path: [Comparison], tolerance: Tolerance) {
+proof fn deficits_add_up(deficits: Deficits, path: [Comparison], tolerance: Seconds) {
   claim if is_chain(path) and every step in path {
     exact_margin(step) - tolerance.units <= deficits.of(step.rival) - deficits.of(step.rower)
   } {

@@ -12,6 +12,11 @@ pub data Group { standings: List<Standing> }
 
 pub fn Group.has(self, rower: Str) -> Bool { @standings.any(standing => standing.rower == rower) }
 
+// Those of the comparisons that are between this group's rowers.
+pub fn Group.own(self, comparisons: [Comparison]) -> List<Comparison> {
+  comparisons.filter(comparison => @has(comparison.rower))
+}
+
 // Whether nobody is listed twice or above someone faster, and times are counted from the fastest.
 spec fn Group.is_in_order(self) -> Bool {
   @standings.all_distinct(standing => standing.rower)

@@ -41,6 +41,20 @@ test "the coach sets the tolerance" with scenarios {
   })
 }
 
+test "the report says what tolerance a dispute needs" with scenarios {
+  with_tool(() => {
+    expect run_command("report squad.csv").stdout.contains("""
+      1 contradiction at a tolerance of 0.5 for each comparison.
+      Group 1 needs a tolerance of 1.50.
+      """)
+    expect not run_command("report squad.csv -t 1.5").stdout.contains("needs")
+
+    input = squad.replace("Wed,2,1000,Blue,3:46.0", "Wed,2,1000,Blue,3:46.02")
+    expect run_command("report -", input: input).stdout
+      .contains("Group 1 needs a tolerance of 1.51.\n\nLoop 1 is out by 4.51,")
+  })
+}
+
 test "two rowers are compared if a chain links them" with scenarios {
   with_tool(() => {
     expect run_command("compare squad.csv bea DEE").stdout == """

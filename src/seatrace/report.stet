@@ -92,8 +92,14 @@ fn contradiction_sections(analysis: Analysis) -> List<Text> {
     found.size.with_noun("contradiction", "contradictions")
   }
 
-  var sections = List<Text>()
-  sections.push("{verdict} at a tolerance of {exact(analysis.tolerance)} for each comparison.\n")
+  var summary = "{verdict} at a tolerance of {exact(analysis.tolerance)} for each comparison.\n"
+  for at, group in analysis.standings.groups {
+    if not analysis.is_disputed(group) { continue }
+    needed = analysis.needed_tolerance(group)
+    summary.add("Group {at + 1} needs a tolerance of {seconds(needed)}.\n")
+  }
+
+  var sections: List<Text> = [summary]
   for at, contradiction in found {
     allowed = analysis.tolerance * contradiction.steps.size
     error = seconds_above(contradiction.disagreement(), allowed)

@@ -63,6 +63,7 @@ test "a wrong time is traced to its race" {
   expect text.contains("Group 1 (in dispute: see the contradictions)\n")
   expect text.contains("""
     2 contradictions at a tolerance of 0.5 for each comparison.
+    Group 1 needs a tolerance of 2.50.
 
     Loop 1 is out by 5.00, which is more than the 1 allowed
       Mon #1 and #2  Bea lost to Ann by 1.00  the gap moved 2 s over 1000 m
@@ -76,6 +77,27 @@ test "a wrong time is traced to its race" {
       Wed #1
       Wed #2
 
+    """)
+}
+
+test "each group in dispute is told the tolerance that its own loops need" {
+  analysis = seat_race.analyze([
+    race("1", "Eve", 200, "Fay", 200, session: "Wed"),
+    race("2", "Fay", 200, "Eve", 200, session: "Wed"),
+    race("3", "Eve", 200, "Fay", 208, session: "Wed"),
+    race("1", "Cat", 200, "Dee", 200, session: "Tue"),
+    race("2", "Dee", 200, "Cat", 200, session: "Tue"),
+    race("3", "Cat", 200, "Dee", 201, session: "Tue"),
+    race("1", "Ann", 200, "Bea", 200),
+    race("2", "Bea", 200, "Ann", 200),
+    race("3", "Ann", 200, "Bea", 203),
+  ])
+  expect full(analysis).contains("""
+    2 contradictions at a tolerance of 0.5 for each comparison.
+    Group 1 needs a tolerance of 0.75.
+    Group 3 needs a tolerance of 2.00.
+
+    Loop 1
     """)
 }
 
@@ -128,6 +150,7 @@ test "the report shows each table, loop and unused race of the analysis" (season
   for at, group in analysis.standings.groups {
     rows = rows_under(text, "Group {at + 1}")[1..]
     expect text.contains("Group {at + 1} (in dispute") == analysis.is_disputed(group)
+    expect text.contains("Group {at + 1} needs") == analysis.is_disputed(group)
     expect rows.size == group.standings.size
 
     var place = 1

@@ -1,0 +1,86 @@
+// Works out how large a tolerance would settle a dispute.
+import ./loops { has_bad_loop }
+import ./races { Seconds }
+import ./swaps { Comparison }
+
+const hundredth: Seconds = 0.01
+
+// Whether this is the least tolerance, in whole hundredths, at which no loop disagrees.
+pub spec fn is_needed(needed: Seconds, comparisons: [Comparison]) -> Bool {
+  needed >= 0
+    and needed.units % 10_000 == 0
+    and not has_bad_loop(comparisons, needed)
+    and (needed == 0 or has_bad_loop(comparisons, needed - 0.01))
+}
+
+// It's the worst loop that decides, whether that one is reported or not.
+pub fn needed_tolerance(comparisons: [Comparison]) -> Seconds {
+  claim is_needed(result, comparisons)
+
+  steps = loops.both_ways(comparisons)
+  worst = suspect_loops(steps).max_by(suspect => needed_by(steps, suspect)) else return 0
+  needed = needed_by(steps, worst)
+  worst_steps = worst.map(position => steps[position])
+  if needed > 0 and not loops.is_disagreeing(worst_steps, needed - hundredth) {
+    panic("a loop disagrees at less than it needs")
+  }
+
+  if not loops.all_agree(steps, needed) { panic("the search finds the worst loop") }
+  needed
+}
+
+// A loop, as positions in a list of steps.
+type Loop = List<Size>
+
+// The loop's mean margin, rounded up to the hundredth. A tolerance can't be negative.
+fn needed_by(steps: [Comparison], suspect: Loop) -> Seconds {
+  total = suspect.sum(position => steps[position].margin().units)
+  hundredth * max(total, 0).ceil_div(suspect.size * hundredth.units)
+}
+
+// A step, with its rowers numbered.
+type Arc { position: Size, from: Size, to: Size, margin: Int }
+
+// Returns a loop for each rower, and one of them has the largest mean margin of any loop. As in
+// Karp's algorithm, it finds the walk to each rower with the largest total, among those with as
+// many steps as there are rowers. Each has to repeat a rower, and one has only the worst loops.
+fn suspect_loops(steps: [Comparison]) -> List<Loop> {
+  var numbers = Map<Text, Size>(), arcs = List<Arc>()
+  for position, step in steps {
+    from = numbers.get_or_insert(step.rower, numbers.size)
+    to = numbers.get_or_insert(step.rival, numbers.size)
+    arcs.push(Arc { position, from, to, margin: step.margin().units })
+  }
+
+  // For each length of walk, this has the last step of the best one to each rower.
+  var last_steps = List<List<Size>>(), totals = List.filled(numbers.size, 0)
+  for _ in 0..numbers.size {
+    var last = List.filled(numbers.size, Size(0))
+    var longer = List.filled(numbers.size, Int.min_value())
+    for arc in arcs {
+      total = totals[arc.from] + arc.margin
+      if total > longer[arc.to] {
+        longer[arc.to] = total
+        last[arc.to] = arc.position
+      }
+    }
+
+    last_steps.push(last)
+    totals = longer
+  }
+
+  List.filled_by(numbers.size, end => last_loop(end, last_steps, arcs))
+}
+
+// Follows the best walk back from `end`, until it repeats a rower.
+fn last_loop(end: Size, last_steps: [List<Size>], arcs: [Arc]) -> Loop {
+  var rower = end, walked = List<Size>(), reached_after = Map<Size, Size>()
+  for last in reverse last_steps {
+    reached_after[rower] = walked.size
+    walked.push(last[rower])
+    rower = arcs[last[rower]].from
+    if reached_after.get(rower) is some(start) { return walked[start..].reversed() }
+  }
+
+  panic("a walk with a step for each rower repeats one")
+}
