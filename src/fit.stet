@@ -7,23 +7,16 @@ import ./swaps { Comparison }
 pub fn speeds(rowers: [Text], comparisons: [Comparison]) -> List<Seconds> {
   claim result.size == rowers.size
 
-  var numbers = Map<Text, Size>()
-  for number, rower in rowers { numbers[rower] = number }
-
-  // Each rower's equation says that, over all their comparisons, the estimated margins add up to
-  // the measured ones.
-  var equations =
-    List.filled(rowers.size, Equation { weights: List.filled(rowers.size, 0.0), total: 0.0 })
-  for comparison in comparisons {
-    rower = numbers.get(comparison.rower) else continue
-    rival = numbers.get(comparison.rival) else panic("a group has both ends of its comparisons")
-    margin = float_margin(comparison)
-    equations[rower].add_margin(rower, rival, margin)
-    equations[rival].add_margin(rival, rower, -margin)
+  links = links_of(rowers, comparisons)
+  var totals = List.filled(rowers.size, 0.0)
+  for link in links {
+    margin = float_margin(comparisons[link.position])
+    totals[link.rower] += margin
+    totals[link.rival] -= margin
   }
 
   // Standings show the time behind the fastest rower, so that's what is rounded.
-  solved = solve(equations)
+  solved = Equations(rowers.size, links).solve(totals)
   fastest = solved.max() else return []
   behind = solved.map(speed => {
     Seconds.units((fastest - speed).round().to_int() else panic("a linked group has one best fit"))
@@ -38,39 +31,75 @@ fn float_margin(comparison: Comparison) -> F64 {
   F64(comparison.swing.units) * 500.0 / F64(comparison.distance)
 }
 
-// The sum of each weight times that rower's speed equals the total.
-type Equation { weights: List<F64>, total: F64 }
+// One of a group's comparisons, as its position in their list and those of its rowers in theirs.
+pub data Link { position: Size, rower: Size, rival: Size }
 
-fn Equation.add_margin(edit self, rower: Size, rival: Size, margin: F64) {
-  @weights[rower] += 1.0
-  @weights[rival] -= 1.0
-  @total += margin
+pub fn links_of(rowers: [Text], comparisons: [Comparison]) -> List<Link> {
+  var numbers = Map<Text, Size>(), links = List<Link>()
+  for number, rower in rowers { numbers[rower] = number }
+  for position, comparison in comparisons {
+    rower = numbers.get(comparison.rower) else continue
+    rival = numbers.get(comparison.rival) else panic("a group has both ends of its comparisons")
+    links.push(Link { position, rower, rival })
+  }
+
+  links
 }
 
-// Removes the unknown `column` by subtracting a multiple of `pivot`, which has no later unknowns.
-fn Equation.eliminate(edit self, pivot: Equation, column: Size) {
-  if @weights[column] == 0.0 { return }
+// Each rower's equation says that, over all their comparisons, the estimated margins add up to a
+// total. Only the totals depend on the times, so the rest is worked out once, for any totals.
+pub type Equations { rows: List<Row> }
 
-  factor = @weights[column] / pivot.weights[column]
-  for at in 0..column { @weights[at] -= factor * pivot.weights[at] }
-  @total -= factor * pivot.total
-}
+// How much each rower's speed counts in one equation.
+type Row { weights: List<F64> }
 
 // Gaussian elimination, from the last unknown to the second. Only differences are measured, so the
 // first is fixed at 0. A linked group's diagonal stays positive and dominant, so no rows are
 // swapped.
-fn solve(take equations: List<Equation>) -> List<F64> {
-  claim result.size == old equations.size
-
-  var unknowns = List.filled(equations.size, 0.0)
-  for column in reverse 1..equations.size {
-    for row in 1..column { equations[row].eliminate(equations[column], column) }
+pub fn Equations.new(rower_count: Size, links: [Link]) -> Equations {
+  var rows = List.filled(rower_count, Row { weights: List.filled(rower_count, 0.0) })
+  for link in links {
+    rows[link.rower].add_margin(link.rower, link.rival)
+    rows[link.rival].add_margin(link.rival, link.rower)
   }
 
-  for row in 1..equations.size {
-    var rest = equations[row].total
-    for column in 1..row { rest -= equations[row].weights[column] * unknowns[column] }
-    unknowns[row] = rest / equations[row].weights[row]
+  for column in reverse 1..rows.size {
+    for row in 1..column { rows[row].eliminate(rows[column], column) }
+  }
+
+  Equations { rows }
+}
+
+fn Row.add_margin(edit self, rower: Size, rival: Size) {
+  @weights[rower] += 1.0
+  @weights[rival] -= 1.0
+}
+
+// Removes the unknown `column` by subtracting a multiple of `pivot`, which has no later unknowns.
+// The multiple takes that unknown's place, so that `solve` can do the same to the totals.
+fn Row.eliminate(edit self, pivot: Row, column: Size) {
+  if @weights[column] == 0.0 { return }
+
+  factor = @weights[column] / pivot.weights[column]
+  for at in 0..column { @weights[at] -= factor * pivot.weights[at] }
+  @weights[column] = factor
+}
+
+// Returns the speeds at which each rower's margins add up to their total.
+pub fn Equations.solve(self, take totals: List<F64>) -> List<F64> {
+  claim result.size == old totals.size
+
+  for row in reverse 1..totals.size {
+    for column in reverse row + 1..totals.size {
+      totals[row] -= @rows[row].weights[column] * totals[column]
+    }
+  }
+
+  var unknowns = List.filled(totals.size, 0.0)
+  for row in 1..totals.size {
+    var rest = totals[row]
+    for column in 1..row { rest -= @rows[row].weights[column] * unknowns[column] }
+    unknowns[row] = rest / @rows[row].weights[row]
   }
 
   unknowns

@@ -66,3 +66,10 @@ test "a long chain loses no precision" {
   evidence = List.filled_by(299, at => beats(rowers[at + 1], rowers[at], 1.000001))
   expect speeds(rowers, evidence)[299] == 299.000299
 }
+
+test "one set of equations is solved for different totals" {
+  triangle = [beats("Ann", "Bea", 0), beats("Bea", "Cat", 0), beats("Cat", "Ann", 0)]
+  equations = Equations(3, links_of(["Ann", "Bea", "Cat"], triangle))
+  expect equations.solve([3.0, -3.0, 0.0]) == [0.0, -2.0, -1.0]
+  expect equations.solve([0.0, -6.0, 6.0]) == [0.0, -2.0, 2.0]
+}
