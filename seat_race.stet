@@ -5,6 +5,7 @@ pub module
 
 part src/proofs/seat_race
 
+import ./src/certainty
 import ./src/chains
 import ./src/contradictions
 import ./src/disputes
@@ -16,10 +17,12 @@ import ./src/standings
 import ./src/swaps
 
 pub type Boat = races.Boat
+pub type Certainty = certainty.Certainty
 pub type Comparison = swaps.Comparison
 pub type Contradiction = contradictions.Contradiction
 pub type FinishTime = races.FinishTime
 pub type Group = standings.Group
+pub type Hundredths = races.Hundredths
 pub type InvalidRace = races.InvalidRace
 pub type Meters = races.Meters
 pub type Mismatch = swaps.Mismatch
@@ -129,6 +132,18 @@ pub fn Analysis.needed_tolerance(self, group: Group) -> Seconds {
   claim disputes.is_needed(result, group.own(@standings.comparisons))
 
   disputes.needed_tolerance(group.own(@standings.comparisons))
+}
+
+// The tolerance that the group's give-or-takes are worked out from.
+fn Analysis.tolerance_of(self, group: Group) -> Seconds {
+  if @is_disputed(group) { @needed_tolerance(group) } else { @tolerance }
+}
+
+// Says how sure each margin is, and who is clearly faster than whom.
+pub fn Analysis.certainty(self) -> Certainty {
+  claim result.standings == @standings
+
+  Certainty(@standings, @standings.groups.map(group => @tolerance_of(group)))
 }
 
 // `margin` is how many seconds per 1000 m one rower is faster than another, by all the evidence.

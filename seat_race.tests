@@ -103,3 +103,20 @@ test "outings over different distances reveal the true speeds" (
     }
   }
 }
+
+test "a dispute widens the give-or-take of its own group, and no other" {
+  results = [
+    race("1", "Ann", 200, "Bea", 200),
+    race("2", "Bea", 200, "Ann", 200),
+    race("1", "Ann", 200, "Bea", 204, session: "Tue"),
+    race("2", "Bea", 204, "Ann", 200, session: "Tue"),
+    race("3", "Cat", 200, "Dee", 202),
+    race("4", "Dee", 202, "Cat", 200),
+  ]
+
+  analysis = analyze(results)
+  expect analysis.standings.groups.map(group => analysis.needed_tolerance(group)) == [2, 0]
+  expect analysis.certainty().give_or_take("Ann", "Bea") == 1.41
+  expect analysis.certainty().give_or_take("Cat", "Dee") == 0.5
+  expect analyze(results, tolerance: 3).certainty().give_or_take("Ann", "Bea") == 2.12
+}

@@ -69,3 +69,32 @@ pub fn comparisons_of(outcomes: [Outcome]) -> List<Comparison> {
     beats(outcome.rower.name, outcome.rival.name, margin, outcome.course.meters)
   })
 }
+
+// One race of a drawn season, in which two crews of three keep trading rowers. Repeats and swaps
+// back are common, so that a race is often in several comparisons.
+pub data Heat { change: Change, lead: Tenths }
+pub type Change = swap(Berth, Berth) | same_crews | new_session(Course)
+pub type Berth = Int where 0 <= it < 3
+pub type Heats = List<Heat> where it.size <= 14
+
+pub fn races_from(heats: [Heat]) -> List<Race> {
+  var blue = [Rower.ann, Rower.bea, Rower.cat], red = [Rower.dee, Rower.eve, Rower.fay]
+  var session = 0, distance: Meters = 1000, results = List<Race>()
+  for at, heat in heats {
+    match heat.change {
+      :swap(one, other) => swap(edit blue[one], edit red[other])
+      :same_crews => {}
+      :new_session(course) => {
+        session += 1
+        distance = course.meters
+      }
+    }
+
+    blue_crew = blue.map(rower => rower.name).join(" ")
+    red_crew = red.map(rower => rower.name).join(" ")
+    red_time = Seconds.units((2000 + heat.lead) * 100_000)
+    results.push(race("{at}", blue_crew, 200, red_crew, red_time, "s{session}", distance))
+  }
+
+  results
+}
