@@ -4,9 +4,10 @@ import server/scenarios { CommandResult, run_command, start_command, write_file 
 
 const squad: Str = embed "../../examples/squad.csv"
 const squad_report: Str = embed "../../examples/squad.txt"
+const week: Str = embed "../../examples/week.csv"
 
 fn with_tool(scene: fn()) {
-  scenarios.run(main, autostart: false, files: [("squad.csv", squad)], scene)
+  scenarios.run(main, autostart: false, files: [("squad.csv", squad), ("week.csv", week)], scene)
 }
 
 const plain = """
@@ -59,6 +60,7 @@ test "two rowers are compared if a chain links them" with scenarios {
   with_tool(() => {
     expect run_command("compare squad.csv bea DEE").stdout == """
       Bea is 1.00 s per 1000 m slower than Dee, by all the evidence.
+      Give or take 0.50, so it's clear.
 
       Shortest chain
         Mon #2 and #3  Bea lost to Dee by 1.00  the gap moved 2 s over 1000 m
@@ -66,9 +68,41 @@ test "two rowers are compared if a chain links them" with scenarios {
       """
     expect run_command("compare squad.csv Ann Cat").stdout.starts_with("""
       Ann is 0.50 s per 1000 m faster than Cat, by all the evidence.
+      Give or take 1.22, so it's too close to call.
       Their group has contradictions, which the report lists.
       """)
     expect run_command("compare squad.csv Cat Eve").stdout.starts_with("Cat and Eve are level.")
+  })
+}
+
+fn second_line(command: Str, input: Str = "") -> Text {
+  run_command(command, input: input).stdout.lines()[1]
+}
+
+test "a comparison says whether its margin is clear" with scenarios {
+  with_tool(() => {
+    for (arguments, line) in [
+      ("week.csv Ann Cat", "Give or take 0.50, so it's clear."),
+      ("week.csv Cat Ann", "Give or take 0.50, so it's clear."),
+      ("week.csv Ann Cat -t 0.6", "Give or take 0.60, so it's too close to call."),
+      ("week.csv Ann Eve", "Give or take 0.71, so it's too close to call."),
+      ("week.csv Gil Ann", "Give or take 0.87, so it's clear."),
+      ("squad.csv Dee Bea", "Give or take 0.50, so it's clear."),
+      ("squad.csv Cat Eve", "Give or take 1.22, so it's too close to call."),
+    ] {
+      expect second_line("compare {arguments}") == line
+    }
+  })
+}
+
+test "rowing a swap again narrows its give-or-take" with scenarios {
+  monday = week.lines()[..5].join("\n")
+  third = "\nMon,3,1000,Blue,3:40.0,Ann / Bea\nMon,3,1000,Red,3:41.2,Cat / Dee"
+  fourth = "\nMon,4,1000,Blue,3:41.0,Cat / Bea\nMon,4,1000,Red,3:41.0,Ann / Dee"
+  with_tool(() => {
+    expect second_line("compare - Ann Cat", monday + third) == "Give or take 0.43, so it's clear."
+    expect second_line("compare - Ann Cat", monday + third + fourth)
+      == "Give or take 0.35, so it's clear."
   })
 }
 

@@ -2,7 +2,7 @@
 import printf
 import unicode
 import ../races { to_hundredths }
-import ../../seat_race { Analysis, Comparison, Contradiction, Group, RaceId, Seconds }
+import ../../seat_race { Analysis, Certainty, Comparison, Contradiction, Group, RaceId, Seconds }
 
 pub fn full(analysis: Analysis) -> Text {
   comparisons = analysis.standings.comparisons
@@ -39,11 +39,19 @@ pub fn head_to_head(analysis: Analysis, rower: Str, rival: Str) -> Text {
     }
   )
 
+  text.add(give_or_take_line(analysis.certainty(), rower, rival))
   if estimate.is_disputed {
     text.add("Their group has contradictions, which the report lists.\n")
   }
 
   text + "\n" + section("Shortest chain", estimate.chain.map(step => step_row(step)))
+}
+
+fn give_or_take_line(certainty: Certainty, rower: Str, rival: Str) -> Text {
+  give_or_take = certainty.give_or_take(rower, rival) else panic("the rowers are linked")
+  is_clear = certainty.is_clearly_faster(rower, rival) or certainty.is_clearly_faster(rival, rower)
+  verdict = if is_clear { "clear" } else { "too close to call" }
+  "Give or take {give_or_take}, so it's {verdict}.\n"
 }
 
 fn standings_sections(analysis: Analysis) -> List<Text> {

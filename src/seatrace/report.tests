@@ -197,6 +197,11 @@ test "a head to head says who is faster, and by the estimate's margin" (
   margin = to_hundredths(estimate.margin)
   expect text.starts_with("{one.name} is {margin} s per 1000 m faster than") == (margin > 0)
   expect text.starts_with("{one.name} is {-margin} s per 1000 m slower than") == (margin < 0)
+
+  give_or_take =
+    analysis.certainty().give_or_take(one.name, other.name) else panic("they're linked")
+  verdict = if margin.abs() > give_or_take { "clear" } else { "too close to call" }
+  expect text.lines()[1] == "Give or take {give_or_take}, so it's {verdict}."
   expect text.contains("has contradictions") == estimate.is_disputed
   expect rows_under(text, "Shortest chain").size == estimate.chain.size
 }
