@@ -12,6 +12,7 @@ import ./src/disputes
 import ./src/groups
 import ./src/loops
 import ./src/pairing
+import ./src/picks
 import ./src/races
 import ./src/standings
 import ./src/swaps
@@ -23,9 +24,11 @@ pub type Contradiction = contradictions.Contradiction
 pub type FinishTime = races.FinishTime
 pub type Group = standings.Group
 pub type Hundredths = races.Hundredths
+pub type InvalidPick = picks.InvalidPick
 pub type InvalidRace = races.InvalidRace
 pub type Meters = races.Meters
 pub type Mismatch = swaps.Mismatch
+pub type Pick = picks.Pick
 pub type Race = races.Race
 pub type RaceId = races.RaceId
 pub type Seconds = races.Seconds
@@ -173,6 +176,16 @@ pub fn Analysis.estimate(self, rower: Str, rival: Str) -> Estimate? {
   chain = chains.shortest(@standings.comparisons, rower, rival) else panic("the rowers are linked")
   is_disputed = @standings.groups.any(group => group.has(rower) and @is_disputed(group))
   Estimate { margin, chain, is_disputed }
+}
+
+// Says which of the candidates have earned one of the seats, by all the evidence.
+pub fn Analysis.pick(self, seats: Int, candidates: [Text]) -> Pick fails InvalidPick {
+  picks.check_request(@rowers(), seats, candidates)
+  is_disputed = @standings.groups.any(group => {
+    candidates.any(rower => group.has(rower)) and @is_disputed(group)
+  })
+
+  picks.choose(@certainty(), seats, candidates, is_disputed)
 }
 
 // Everyone who raced, whether they're ranked or not.

@@ -120,3 +120,17 @@ test "a dispute widens the give-or-take of its own group, and no other" {
   expect analysis.certainty().give_or_take("Cat", "Dee") == 0.5
   expect analyze(results, tolerance: 3).certainty().give_or_take("Ann", "Bea") == 2.12
 }
+
+test "a pick may have rowers who aren't ranked, but not ones who never raced" {
+  analysis =
+    analyze([race("1", "Ann Bea", 200, "Cat Dee", 202), race("2", "Cat Bea", 200, "Ann Dee", 200)])
+  expect analysis.pick(1, ["Cat", "Bea", "Ann"]) == Pick {
+    seated: [],
+    undecided: ["Bea", "Ann"],
+    out: ["Cat"],
+    next_swap: ("Cat", "Bea"),
+    is_disputed: false,
+  }
+
+  expect analysis.pick(1, ["Ann", "Zoe"]) fails :unknown_rower("Zoe")
+}

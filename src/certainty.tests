@@ -1,11 +1,6 @@
-import ./fixtures { Heats, Rower, beats, race, races_from }
+import ./fixtures { Heats, Rower, beats, certainty_of, race, races_from }
 import ./pairing
 import ./races { Boat, Race }
-
-fn certainty_of(comparisons: [Comparison], tolerance: Seconds = 0.5) -> Certainty {
-  ranked = standings.rank(comparisons)
-  Certainty(ranked, ranked.groups.map(_ => tolerance))
-}
 
 test "a lone comparison gets just the tolerance, and a chain gets more" {
   found =

@@ -1,5 +1,7 @@
 // Short ways to write races in tests.
+import ./certainty { Certainty }
 import ./races { Boat, FinishTime, Meters, Race, RaceId, Seconds }
+import ./standings
 import ./swaps { Comparison }
 
 // The crew's names are separated by spaces.
@@ -36,6 +38,12 @@ pub fn beats(rower: Str, rival: Str, margin: Seconds, distance: Meters = 1000) -
     swing: margin * 2,
     distance,
   }
+}
+
+// Every group gets this tolerance, whether it's in dispute or not.
+pub fn certainty_of(comparisons: [Comparison], tolerance: Seconds = 0.5) -> Certainty {
+  ranked = standings.rank(comparisons)
+  Certainty(ranked, ranked.groups.map(_ => tolerance))
 }
 
 // For generated tests. With so few rowers, repeats and loops are common.

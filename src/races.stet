@@ -76,7 +76,7 @@ pub fn Race.new(take id: RaceId, distance: Meters, take one: Boat, take other: B
   }
 }
 
-fn first_repeat(rowers: [Text]) -> Text? {
+pub fn first_repeat(rowers: [Text]) -> Text? {
   claim (result is none) == rowers.all_distinct(rower => rower)
 
   var seated = Set<Text>()

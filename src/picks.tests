@@ -1,0 +1,107 @@
+import ./fixtures { Outcome, Rower, beats, certainty_of, comparisons_of }
+import ./races { to_hundredths }
+import ./swaps { Comparison }
+
+fn pick_from(comparisons: [Comparison], seats: Int, candidates: List<Text>) -> Pick {
+  choose(certainty_of(comparisons), seats, candidates, false)
+}
+
+test "a chain through a rower who isn't a candidate counts" {
+  pick = pick_from([beats("Ann", "Bea", 1), beats("Bea", "Cat", 1)], 1, ["Cat", "Ann"])
+  expect pick.seated == ["Ann"] and pick.out == ["Cat"] and pick.next_swap is none
+}
+
+test "the next swap links the first candidate to the first who isn't linked to them" {
+  evidence = [beats("Ann", "Bea", 9), beats("Cat", "Dee", 9)]
+  expect pick_from(evidence, 1, ["Bea", "Ann", "Dee", "Cat"]).next_swap == ("Bea", "Dee")
+  expect pick_from(evidence, 1, ["Zoe", "Bea", "Ann"]).next_swap == ("Zoe", "Bea")
+  expect pick_from(evidence, 1, ["Zoe", "Una"]).next_swap == ("Zoe", "Una")
+}
+
+test "of swaps that are equally in doubt, the earliest in the table is next" {
+  // Ann and Dee are as far apart as Bea and Cat, and the other two pairs have been rowed.
+  ring = [
+    beats("Ann", "Bea", 0),
+    beats("Bea", "Dee", 0),
+    beats("Dee", "Cat", 0),
+    beats("Cat", "Ann", 0),
+  ]
+  expect pick_from(ring, 2, ["Dee", "Cat", "Bea", "Ann"]).next_swap == ("Ann", "Dee")
+  expect pick_from(ring, 1, ["Cat", "Bea", "Ann"]).next_swap == ("Ann", "Bea")
+}
+
+test "a rower who is listed first but is slightly slower has a negative margin" {
+  // Bea is 0.008 slower than Dee, and level with Cat, but all three share a place.
+  evidence = [beats("Ann", "Bea", 0.504), beats("Ann", "Cat", 0.504), beats("Ann", "Dee", 0.496)]
+  expect pick_from(evidence, 1, ["Bea", "Cat", "Dee"]).next_swap == ("Bea", "Dee")
+}
+
+test "a request needs known rowers, each named once, and a seat for some but not all" {
+  squad: List<Text> = ["Ann", "Bea", "Cat"]
+  check_request(squad, each(1, 2), squad)
+  expect check_request(squad, each(Int.min_value(), 0, 3, 4), squad) fails :bad_seats
+  expect check_request(squad, 1, []) fails :bad_seats
+  expect check_request(squad, 1, ["Ann", "ann"]) fails :unknown_rower("ann")
+  expect check_request(squad, 1, ["Ann", "Bea", "Ann"]) fails :rower_twice("Ann")
+}
+
+// Two or more different rowers, in a drawn order.
+fn candidates_of(named: [Rower]) -> List<Text> {
+  Set.of(named + [Rower.eve, Rower.bea]).keys().map(rower => "{rower.name}")
+}
+
+// Every order of the rowers in which nobody comes before one who is clearly faster.
+fn possible_orders(sure: Certainty, rowers: [Text]) -> List<List<Text>> {
+  if rowers.is_empty() { return [[]] }
+
+  rowers
+    .filter(first => not rowers.any(other => sure.is_clearly_faster(other, first)))
+    .flat_map(first => {
+      possible_orders(sure, rowers.filter(other => other != first)).map(rest => [first] + rest)
+    })
+}
+
+type FewOutcomes = List<Outcome> where it.size <= 12
+
+test "however the close calls fall, a pick stands" (outcomes: FewOutcomes, named: List<Rower>) {
+  sure = certainty_of(comparisons_of(outcomes))
+  candidates = candidates_of(named)
+  orders = possible_orders(sure, candidates)
+  expect not orders.is_empty()
+  for seats in 1..candidates.size {
+    pick = choose(sure, seats, candidates, false)
+    expect (pick.seated + pick.undecided + pick.out).sorted() == candidates.sorted()
+    for order in orders {
+      expect pick.seated.all(rower => order[..seats].has(rower))
+      expect pick.out.all(rower => order[seats..].has(rower))
+    }
+  }
+}
+
+test "no swap across the last seat is more in doubt than the next one" (
+  outcomes: FewOutcomes,
+  named: List<Rower>,
+) {
+  // A chain through everyone makes sure that they're all linked.
+  chain = List.filled_by(5, at => beats(Rower.all[at].name, Rower.all[at + 1].name, 0.1))
+  sure = certainty_of(comparisons_of(outcomes) + chain, 2)
+  candidates = candidates_of(named)
+  rows = sure.standings.groups[0].standings.filter(row => candidates.has(row.rower))
+  for seats in 1..candidates.size {
+    var best: (Text, Text)? = none, most = Int.min_value()
+    for one in rows[..seats] {
+      for other in rows[seats..] {
+        give_or_take = sure.give_or_take(one.rower, other.rower) else panic("they're linked")
+        doubt = give_or_take.units - to_hundredths(other.behind - one.behind).units
+        if doubt > most {
+          best = (one.rower, other.rower)
+          most = doubt
+        }
+      }
+    }
+
+    pick = choose(sure, seats, candidates, false)
+    expect pick.next_swap == if pick.undecided.is_empty() { none } else { best }
+    expect pick.undecided.is_empty() == (most < 0)
+  }
+}
