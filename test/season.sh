@@ -40,3 +40,17 @@ awk '$1 ~ /^[0-9]+$/ && NF == 4 { print $1, $2, $3 }' out | diff expected -
 season 60 > typo.csv
 "$PROGRAM" report typo.csv > out
 grep -A1 '^Races to check first' out | grep -qx '  s500 #3'
+
+# With exact times and no tolerance, the 8 fastest of 20 candidates are in.
+names() { seq -f 'r%g' -s "$3" "$1" 10 "$2"; }
+"$PROGRAM" pick exact.csv 8 $(names 0 190 ' ') --tolerance 0 > out
+printf 'In: %s\nOut: %s\n' "$(names 0 70 ' / ')" "$(names 80 190 ' / ')" | diff - out
+
+# The tolerance that the report asks for settles the dispute, and until then nobody is picked.
+"$PROGRAM" report typo.csv > out
+needed=$(sed -n 's/^Group 1 needs a tolerance of \(.*\)\.$/\1/p' out)
+"$PROGRAM" report typo.csv --tolerance "$needed" > out
+grep -q '^No contradictions' out
+"$PROGRAM" pick typo.csv 8 $(names 0 190 ' ') > out
+grep -qx "Undecided: $(names 0 190 ' / ')" out
+grep -q '^Some are in a group with contradictions' out

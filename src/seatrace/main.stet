@@ -17,10 +17,11 @@ data Options {
 type Command =
   | report(file: cli.FileOrDash)  // print the standings, contradictions and comparisons
   | compare(file: cli.FileOrDash, rower: Text, rival: Text)  // estimate the margin between two
+  | pick(file: cli.FileOrDash, seats: Int, rower: List<Text>)  // say who has earned a seat
 
 Options is cli.Cli { tolerance as "-t --tolerance SECONDS", command as "COMMAND" }
 
-type Failure = bad_results(Text) | bad_rower(Text) | read_failed(Text) | write_failed(Text)
+type Failure = bad_results(Text) | bad_request(Text) | read_failed(Text) | write_failed(Text)
 
 fn analyze_file(file: cli.FileOrDash, tolerance: Tolerance) -> Analysis {
   bytes = io.reader_or_stdin(file.path()).read_all() catch e { fail Failure.read_failed("{e}") }
@@ -31,20 +32,27 @@ fn analyze_file(file: cli.FileOrDash, tolerance: Tolerance) -> Analysis {
 
 fn find_rower(analysis: Analysis, typed: Str) -> Text {
   results_file.find_name(analysis.rowers(), typed)
-    else fail Failure.bad_rower("nobody called {typed} is in the results")
+    else fail Failure.bad_request("nobody called {typed} is in the results")
 }
 
 fn compare(analysis: Analysis, typed_rower: Str, typed_rival: Str) -> Text {
   rower = find_rower(analysis, typed_rower)
   rival = find_rower(analysis, typed_rival)
-  if rower == rival { fail Failure.bad_rower("name two different rowers") }
+  if rower == rival { fail Failure.bad_request("name two different rowers") }
   report.head_to_head(analysis, rower, rival)
+}
+
+fn pick(analysis: Analysis, seats: Int, typed: [Text]) -> Text {
+  candidates = typed.map(name => find_rower(analysis, name))
+  chosen = analysis.pick(seats, candidates) catch e { fail Failure.bad_request("{e}") }
+  report.crew(chosen)
 }
 
 fn run(options: Options) {
   output = match options.command {
     :report(file) => report.full(analyze_file(file, options.tolerance))
     :compare(file, rower, rival) => compare(analyze_file(file, options.tolerance), rower, rival)
+    :pick(file, seats, rowers) => pick(analyze_file(file, options.tolerance), seats, rowers)
   }
 
   io.with_stdout(add => add(output)) catch e {
@@ -61,7 +69,7 @@ fn main() -> u8 {
   run(options) catch failure {
     return match failure {
       :bad_results(message) => report_error(1, message)
-      :bad_rower(message) | :read_failed(message) => report_error(2, message)
+      :bad_request(message) | :read_failed(message) => report_error(2, message)
       :write_failed(message) => report_error(3, message)
     }
   }

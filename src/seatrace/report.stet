@@ -2,7 +2,9 @@
 import printf
 import unicode
 import ../races { to_hundredths }
-import ../../seat_race { Analysis, Certainty, Comparison, Contradiction, Group, RaceId, Seconds }
+import ../../seat_race {
+  Analysis, Certainty, Comparison, Contradiction, Group, Pick, RaceId, Seconds,
+}
 
 pub fn full(analysis: Analysis) -> Text {
   comparisons = analysis.standings.comparisons
@@ -52,6 +54,25 @@ fn give_or_take_line(certainty: Certainty, rower: Str, rival: Str) -> Text {
   is_clear = certainty.is_clearly_faster(rower, rival) or certainty.is_clearly_faster(rival, rower)
   verdict = if is_clear { "clear" } else { "too close to call" }
   "Give or take {give_or_take}, so it's {verdict}.\n"
+}
+
+pub fn crew(pick: Pick) -> Text {
+  var text = names_line("In", pick.seated)
+  text.add(names_line("Undecided", pick.undecided))
+  text.add(names_line("Out", pick.out))
+  if pick.next_swap is some((rower, rival)) {
+    text.add(safe_line("Next swap: {rower} and {rival}"))
+  }
+
+  if pick.is_disputed {
+    text.add("Some are in a group with contradictions, which the report lists.\n")
+  }
+
+  text
+}
+
+fn names_line(label: Str, rowers: [Text]) -> Text {
+  if rowers.is_empty() { "" } else { safe_line("{label}: {rowers.join(" / ")}") }
 }
 
 fn standings_sections(analysis: Analysis) -> List<Text> {

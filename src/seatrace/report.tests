@@ -110,6 +110,7 @@ test "a name can't send escapes to the terminal" {
   ])
   expect not full(analysis).contains("\u{1b}")
   expect not head_to_head(analysis, evil, "Bea").contains("\u{1b}")
+  expect not crew(analysis.pick(1, [evil, "{evil}x"])).contains("\u{1b}")
 }
 
 test "a loop that only just disagrees isn't shown as within what's allowed" {
