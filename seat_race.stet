@@ -113,9 +113,11 @@ pub fn analyze(results: [Race], tolerance: Tolerance = default_tolerance) -> Ana
 }
 
 // Whether any loop that disagrees, reported or not, passes through one of the group's rowers.
-spec fn Analysis.has_bad_loop(self, group: Group) -> Bool {
+spec fn Analysis.has_bad_loop(self, group: Group) -> Bool { @has_bad_loop_at(group, @tolerance) }
+
+spec fn Analysis.has_bad_loop_at(self, group: Group, tolerance: Seconds) -> Bool {
   any path: List<Comparison> {
-    loops.disagrees(path, @tolerance)
+    loops.disagrees(path, tolerance)
       and loops.is_made_of(path, @standings.comparisons)
       and any step in path { group.has(step.rower) }
   }
@@ -132,13 +134,24 @@ pub fn Analysis.is_disputed(self, group: Group) -> Bool {
 
 // The least tolerance, in whole hundredths, at which none of the group's loops disagrees.
 pub fn Analysis.needed_tolerance(self, group: Group) -> Seconds {
-  claim disputes.is_needed(result, group.own(@standings.comparisons))
+  claim result >= 0 and result.units % 10_000 == 0
+  claim if @standings.groups.has(group) {
+    not @has_bad_loop_at(group, result) and (result == 0 or @has_bad_loop_at(group, result - 0.01))
+  } by {
+    own_loops_are_all(self, group, result)
+    own_loops_are_all(self, group, result - 0.01)
+  }
 
   disputes.needed_tolerance(group.own(@standings.comparisons))
 }
 
 // The tolerance that the group's give-or-takes are worked out from.
 fn Analysis.tolerance_of(self, group: Group) -> Seconds {
+  // A dispute never makes a margin look surer, and other groups keep the coach's tolerance.
+  claim if @standings.groups.has(group) {
+    if @has_bad_loop(group) { result > @tolerance } else { result == @tolerance }
+  }
+
   if @is_disputed(group) { @needed_tolerance(group) } else { @tolerance }
 }
 
@@ -180,6 +193,19 @@ pub fn Analysis.estimate(self, rower: Str, rival: Str) -> Estimate? {
 
 // Says which of the candidates have earned one of the seats, by all the evidence.
 pub fn Analysis.pick(self, seats: Int, candidates: [Text]) -> Pick fails InvalidPick {
+  claim succeeds
+    == (1 <= seats < candidates.size
+      and candidates.all_distinct(rower => rower)
+      and every rower in candidates { @standings.has(rower) or @unranked.has(rower) })
+
+  claim if succeeds { result.follows_rules(@certainty(), seats, candidates) }
+  claim if succeeds { result.stands(@certainty(), seats, candidates) }
+  claim if succeeds {
+    result.is_disputed == any group in @standings.groups {
+      @has_bad_loop(group) and any rower in candidates { group.has(rower) }
+    }
+  }
+
   picks.check_request(@rowers(), seats, candidates)
   is_disputed = @standings.groups.any(group => {
     candidates.any(rower => group.has(rower)) and @is_disputed(group)

@@ -17,15 +17,21 @@ pub spec fn is_needed(needed: Seconds, comparisons: [Comparison]) -> Bool {
 pub fn needed_tolerance(comparisons: [Comparison]) -> Seconds {
   claim is_needed(result, comparisons)
 
+  if comparisons.is_empty() { return 0 }
+
   steps = loops.both_ways(comparisons)
-  worst = suspect_loops(steps).max_by(suspect => needed_by(steps, suspect)) else return 0
+  worst = suspect_loops(steps).max_by(suspect => needed_by(steps, suspect))
+    else panic("a comparison there and back is a loop")
   needed = needed_by(steps, worst)
   worst_steps = worst.map(position => steps[position])
+  prove loops.is_made_of(worst_steps, comparisons)
   if needed > 0 and not loops.is_disagreeing(worst_steps, needed - hundredth) {
     panic("a loop disagrees at less than it needs")
   }
 
   if not loops.all_agree(steps, needed) { panic("the search finds the worst loop") }
+  prove not has_bad_loop(comparisons, needed)
+  prove needed == 0 or has_bad_loop(comparisons, needed - 0.01)
   needed
 }
 

@@ -1,4 +1,6 @@
 // Decides which candidates have earned a seat, and which swap to row next.
+part proofs/picks
+
 import ./certainty { Certainty }
 import ./races
 
@@ -27,6 +29,11 @@ InvalidPick is Shown {
 
 // `squad` is everyone who raced.
 pub fn check_request(squad: [Text], seats: Int, candidates: [Text]) fails InvalidPick {
+  claim succeeds
+    == (1 <= seats < candidates.size
+      and candidates.all_distinct(rower => rower)
+      and every rower in candidates { squad.has(rower) })
+
   if candidates.first_where(rower => not squad.has(rower)) is some(rower) {
     fail InvalidPick.unknown_rower(rower)
   }
@@ -35,11 +42,54 @@ pub fn check_request(squad: [Text], seats: Int, candidates: [Text]) fails Invali
   if not (1 <= seats < candidates.size) { fail InvalidPick.bad_seats }
 }
 
+spec fn is_in(sure: Certainty, seats: Int, candidates: [Text], rower: Str) -> Bool {
+  candidates.count(rival => sure.is_clearly_faster(rower, rival)) >= candidates.size - seats
+}
+
+spec fn is_out(sure: Certainty, seats: Int, candidates: [Text], rower: Str) -> Bool {
+  candidates.count(rival => sure.is_clearly_faster(rival, rower)) >= seats
+}
+
+// Whether each list has just the candidates that the rules put on it, in the order they were named.
+pub spec fn Pick.follows_rules(self, sure: Certainty, seats: Int, candidates: [Text]) -> Bool {
+  @seated == candidates.filter(rower => is_in(sure, seats, candidates, rower))
+    and @out == candidates.filter(rower => is_out(sure, seats, candidates, rower))
+    and @undecided == candidates.filter(rower => {
+      not is_in(sure, seats, candidates, rower) and not is_out(sure, seats, candidates, rower)
+    })
+    and (@next_swap is none) == (@undecided.size == 0)
+}
+
+// Whether nobody comes after a rower than whom they're clearly faster.
+spec fn keeps_clear_margins(order: [Text], sure: Certainty) -> Bool {
+  every later in 0..order.size, earlier in 0..later {
+    not sure.is_clearly_faster(order[later], order[earlier])
+  }
+}
+
+// Whether, however the close calls fall, all who are in get a seat, and none who are out.
+pub spec fn Pick.stands(self, sure: Certainty, seats: Int, candidates: [Text]) -> Bool {
+  every order: List<Text> {
+    if is_permutation(order, candidates) and keeps_clear_margins(order, sure) {
+      every at, rower in order {
+        (if @seated.has(rower) { at < seats }) and (if @out.has(rower) { at >= seats })
+      }
+    }
+  }
+}
+
 pub fn choose(sure: Certainty, seats: Int, candidates: [Text], is_disputed: Bool) -> Pick {
   require 1 <= seats < candidates.size
+  claim result.follows_rules(sure, seats, candidates)
+  claim result.stands(sure, seats, candidates) by {
+    the_rules_stand(result, sure, seats, candidates)
+  }
+
+  claim result.is_disputed == is_disputed
 
   var seated = List<Text>(), undecided = List<Text>(), out = List<Text>()
   for rower in candidates {
+    proof never_in_and_out(sure, seats, candidates, rower)
     if candidates.count(rival => sure.is_clearly_faster(rower, rival)) >= candidates.size - seats {
       seated.push(rower)
     } else if candidates.count(rival => sure.is_clearly_faster(rival, rower)) >= seats {

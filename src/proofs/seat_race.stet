@@ -44,3 +44,25 @@ proof fn bad_loops_are_reported(analysis: Analysis, group: Group) {
     }
   }
 }
+
+// A loop through one of a group's rowers never leaves the group.
+proof fn own_loops_are_all(analysis: Analysis, group: Group, tolerance: Seconds) {
+  require analysis.standings.groups.has(group)
+  claim analysis.has_bad_loop_at(group, tolerance)
+    == loops.has_bad_loop(group.own(analysis.standings.comparisons), tolerance)
+
+  spec comparisons = analysis.standings.comparisons
+  comparisons_stay_in_group(analysis.standings, group)
+  prove every step: Comparison {
+    loops.is_step_of(step, group.own(comparisons))
+      == (loops.is_step_of(step, comparisons) and group.has(step.rower))
+  }
+
+  prove every path: List<Comparison> {
+    if loops.is_chain(path) and loops.is_made_of(path, comparisons) {
+      every step in path { group.has(step.rower) == group.has(path[0].rower) }
+    }
+  } by {
+    chain_stays_in_group(path, group)
+  }
+}
