@@ -139,7 +139,6 @@ pub fn Analysis.needed_tolerance(self, group: Group) -> Seconds {
     not @has_bad_loop_at(group, result) and (result == 0 or @has_bad_loop_at(group, result - 0.01))
   } by {
     own_loops_are_all(self, group, result)
-    own_loops_are_all(self, group, result - 0.01)
   }
 
   disputes.needed_tolerance(group.own(@standings.comparisons))

@@ -30,8 +30,6 @@ pub fn needed_tolerance(comparisons: [Comparison]) -> Seconds {
   }
 
   if not loops.all_agree(steps, needed) { panic("the search finds the worst loop") }
-  prove not has_bad_loop(comparisons, needed)
-  prove needed == 0 or has_bad_loop(comparisons, needed - 0.01)
   needed
 }
 

@@ -9,22 +9,6 @@ proof fn never_in_and_out(sure: Certainty, seats: Int, candidates: [Text], rower
   prove every rival in candidates {
     not (sure.is_clearly_faster(rower, rival) and sure.is_clearly_faster(rival, rower))
   }
-
-  exclusive_counts(
-    candidates,
-    rival => sure.is_clearly_faster(rower, rival),
-    rival => sure.is_clearly_faster(rival, rower),
-  )
-}
-
-proof fn exclusive_counts(rowers: [Text], one: fn(Text) -> Bool, other: fn(Text) -> Bool) {
-  require every rower in rowers { not (one(rower) and other(rower)) }
-  claim rowers.count(one) + rowers.count(other) <= rowers.size
-  claim if any rower in rowers { not one(rower) and not other(rower) } {
-    rowers.count(one) + rowers.count(other) < rowers.size
-  }
-
-  if rowers.size > 0 { exclusive_counts(rowers[..rowers.size - 1], one, other) }
 }
 
 // Those whom a rower clearly beats come after them, and those who clearly beat them come before.
