@@ -2,7 +2,8 @@
 
 A library and a small command that estimate rowers' relative speeds from seat races. They turn each
 valid pair of races into a comparison, rank the rowers that chains of comparisons link, and report
-the races that contradict each other.
+the races that contradict each other. They also say how sure each margin is, who has earned a seat,
+and which swap to row next.
 
 ## The command
 
@@ -10,12 +11,15 @@ the races that contradict each other.
     tmp/seatrace report examples/squad.csv
     tmp/seatrace report examples/squad.csv --tolerance 1.5
     tmp/seatrace compare examples/squad.csv Ann Cat
+    tmp/seatrace pick examples/week.csv 2 Ann Cat Eve Gil
 
 `report` prints each group's standings, the contradictions, every comparison and what didn't count,
-as in [examples/squad.txt](examples/squad.txt). `compare` prints the margin between two rowers and a
-chain that links them, or says that none does. The exit code is 0 for an answer (even one with
-contradictions), 1 for a mistake in the file, 2 for a bad command line or a file that can't be read,
-and 3 if the output couldn't be written. If its reader goes away, as after `| head`, it's 141.
+as in [examples/squad.txt](examples/squad.txt). `compare` prints the margin between two rowers, its
+give-or-take and a chain that links them, or says that none does. `pick` [picks a crew](#picking-a-crew).
+
+The exit code is 0 for an answer (even one with contradictions), 1 for a mistake in the file, 2 for a
+bad command line or a file that can't be read, and 3 if the output couldn't be written. If its reader
+goes away, as after `| head`, it's 141.
 
 The results file is CSV in UTF-8, or `-` for standard input. It has a row for each boat in each race:
 
@@ -54,6 +58,47 @@ A file has these limits:
   and at least one from any longer loop that disagrees. One wrong time can spoil many loops, so the
   report also names the races that most of them share. Mend those, and run it again.
 
+## How sure a margin is
+
+**The give-or-take is a guide, and no guarantee.** It comes from your tolerance and from which races
+were rowed, and can't know about a rower's bad day, or a wrong time that no loop shows up.
+
+- **Each margin between linked rowers has one.** A race's weight is how far the margin would move if
+  that race's gap moved by 1 s per 1000 m. Square every race's weight, add them up, double the sum,
+  take the square root, and multiply by the tolerance.
+- **So a lone comparison gets just the tolerance,** 0.50 at the default. A chain of two gets 0.71 if
+  they share no race, and repeats narrow it. A race that's in several comparisons isn't fresh evidence
+  each time: four races of one swap, back and forth, make four comparisons but give 0.35, not 0.25.
+- **A dispute widens it.** A group in dispute uses the tolerance that it needs, which is the least, in
+  whole hundredths, at which none of its loops disagrees. `report` gives that under its count of
+  contradictions. Other groups keep yours.
+- **A rower is clearly faster** if they're ahead by more than the give-or-take, with both rounded to
+  the nearest hundredth. Otherwise it's too close to call. Nobody is clearly faster than a rower to
+  whom no chain links them.
+
+## Picking a crew
+
+`pick FILE SEATS ROWER...` takes the number of seats and the candidates for them, and the usual
+`--tolerance`. All the evidence counts, including chains through rowers whom you didn't name.
+Candidates may be in different groups, or not ranked. The example above prints:
+
+    In: Ann
+    Undecided: Cat / Eve
+    Out: Gil
+    Next swap: Cat and Eve
+
+- **In** are those who are clearly faster than at least as many candidates as must miss out.
+- **Out** are those than whom at least SEATS candidates are clearly faster.
+- **The rest are undecided.** Names are in your order, and a line with nobody on it is left out.
+- **The next swap** is named only if someone is undecided. If the candidates aren't all linked, it's
+  the first that you named, and the first who isn't linked to them. Otherwise each of the first SEATS
+  candidates in their table is paired with each of the rest, and it's the pair whose give-or-take less
+  margin is greatest. A tie goes to the pair whose first rower is earlier in the table, then its second.
+- A last line says so if any candidate's group is in dispute.
+
+SEATS is a whole number, at least 1 and less than the number of candidates. A bad SEATS, a name that
+isn't in the results or a rower named twice exits with 2.
+
 ## The library
 
 In your own project, run `stet add DIR club/seat_race`, where DIR is this folder and `club` is any
@@ -61,6 +106,10 @@ scope you like. Then `import club/seat_race` ([seat_race.stet](seat_race.stet)),
 list of `Race`s. The result has the standings, comparisons, contradictions and skipped pairs as data,
 and `estimate` compares two rowers. [examples/library.stet](examples/library.stet) is a whole program
 that does so. `parse` in `club/seat_race/results_file` reads races from CSV.
+
+The result's `certainty()` has `give_or_take` and `is_clearly_faster` for any two rowers.
+`needed_tolerance(group)` is the tolerance that a group needs, and `pick(seats, candidates)` returns a
+`Pick`, whose `seated` are those who are in. Names have to be spelled exactly as in the races.
 
 ## What's proved, and what isn't
 
@@ -83,6 +132,14 @@ Proved, for every call that returns:
 - Every loop of those comparisons that disagrees at the given tolerance shares a comparison with a
   reported loop. A group, and an estimate within it, is in dispute exactly when one of its loops
   disagrees. Here each margin in a loop is rounded down to the microsecond.
+- Two ranked rowers have a give-or-take if and only if a chain links them. One is clearly faster
+  exactly when their rounded margin is more than it, and so never without a chain or a lead.
+- `pick` refuses exactly a bad number of seats, a name that isn't in the results and a rower named
+  twice. Otherwise each candidate is in, out or undecided just as the rules say, in the order named.
+  It names a next swap exactly when someone is undecided, and warns exactly when a loop disagrees in
+  a candidate's group.
+- However the close calls fall, a pick stands: every order of the candidates that keeps the clear
+  margins seats all who are in, and none who are out.
 - If a file is accepted, each line below the header is a blank row or a boat of one race, and each
   race is just what its two rows say. Splitting one line into cells, telling that they're blank and
   reading them are only tested.
@@ -96,6 +153,8 @@ Checked on every call, so that a fault would stop the program and not give a wro
   ones. For each comparison this allows 2 microseconds, and a billionth of the sum of all the
   margins' sizes, since the fit uses floats. The check itself is only tested.
 - An estimate's chain leads from the one rower to the other.
+- None of a group's loops disagrees at the tolerance that it needs. Unless that's 0, one does at a
+  hundredth less.
 
 Only tested:
 
@@ -103,14 +162,18 @@ Only tested:
   tests use several distances, including some whose margins have to be rounded.
 - That the search for loops finishes, and names every comparison of a disagreeing loop of up to
   four. It's compared with a search of every loop on small squads.
+- The size of a give-or-take, which is compared with moving each race's gap and ranking again, and
+  that it uses its own group's tolerance.
+- Which pair the next swap is.
 - Places and the order of ties, that a chain is a shortest one, and which invalid pairs are listed
   and why.
 - Splitting a line into cells, telling a blank row, reading names, times and distances, and that a
   well-formed file is accepted at any pace within the limits. Drawn races are written in many layouts
   and spellings, and read back.
 - That a ditto mark, a seat with no letter or digit, and a line break in a cell are refused.
-- That the report shows what the analysis holds, and that the command passes on the file and the
-  tolerance.
+- That the output shows what the analysis and the pick hold, and that the command passes on the file,
+  the tolerance, the seats and the names.
 
 A season of 6,000 races among 200 rowers takes about two seconds. With 1,000 rowers and thousands of
-contradictions, it takes about 20.
+contradictions, it takes about 20. Among 200 rowers, picking from 20 candidates adds a fraction of a
+second, and from all 200 a few seconds. Picking from 200 of 1,000 takes about two minutes.
