@@ -2,9 +2,10 @@
 
 ## Open questions about the spec
 
-- For the next swap, can a pair's margin be negative? Rowers who share a place are listed by name, so
-  the earlier one can be 0.01 slower by `compare`. For now that counts as -0.01, since it leaves the
-  earlier one further from earning the seat.
+- For `--worst`, should a microsecond's rounding break a tie? What a loop is out by is the sum of its
+  margins, each rounded down to the microsecond, and for now the order goes by that. So over a
+  distance such as 1500 m, two loops that are equally bad on paper can differ by a microsecond, and
+  change places.
 
 ## Rules that must always hold
 
@@ -17,7 +18,7 @@
    from rounding.
 5. Every loop that's reported is real, and disagrees by more than my tolerance.
 6. No contradiction is hidden: every loop that disagrees is reported, or shares a comparison with
-   one that is.
+   one that is. With `--worst`, a reported loop is either printed or counted as not shown.
 7. Nothing in my file is dropped silently. A mistake is refused with its line, and a race that
    gave no comparison is named.
 8. No accepted file has a pace faster than 1:40 or slower than 20:00 per 1000 m, and none is refused
@@ -27,6 +28,10 @@
 10. However the close calls fall, a pick stands: every order of the candidates that keeps the clear
     margins seats all who are in, and none who are out.
 11. Nobody is clearly faster than a rower to whom no chain links them.
+12. With `--worst N`, the N worst loops always come first, in order. A loop is worse if it's out by
+    more for each comparison, and loops that are equally bad keep the order that they have without it.
+13. The loops printed and those counted as not shown add up to the number of contradictions.
+14. `--worst` changes nothing outside the list of loops.
 
 ## Other rules
 
@@ -62,4 +67,8 @@
   margin is clear goes by the two numbers that `compare` prints, and not by the table.
 - The tolerance that a group needs has no upper limit, though the one that I set does.
 - The next swap follows its rule even if one of the two is already in or out.
+- For the next swap, a pair's margin can be negative. Rowers who share a place are listed by name, so
+  the earlier one can be 0.01 slower by `compare`, and that counts as -0.01.
 - `pick` reports a mistake in the file before a wrong name or a SEATS that's out of range.
+- A bad `--worst`, or one on `compare` or `pick`, is reported before the file is read.
+- The number of loops that aren't shown has commas from 1,000 up, as the number of contradictions does.
