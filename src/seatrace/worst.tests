@@ -1,0 +1,45 @@
+import ../fixtures { beats }
+import ../races { Seconds }
+
+// A loop of `size` comparisons that's out by `error`. The name tells equally bad loops apart.
+fn ring(name: Str, size: Int, error: Seconds) -> Contradiction {
+  steps = List.filled_by(size, at => {
+    beats("{name}{at}", "{name}{(at + 1) % size}", if at == 0 { error } else { 0 })
+  })
+
+  Contradiction { steps }
+}
+
+test "a loop is worse if it's out by more for each comparison, and not in all" {
+  found = [ring("a", 2, 2), ring("b", 3, 3.4), ring("c", 2, 2.4)]
+  expect shortlist(found, 1) == Shortlist { shown: [found[2]], left_out: 2 }
+  expect shortlist(found, each(3, Int.max_value()))
+    == Shortlist { shown: [found[2], found[1], found[0]], left_out: 0 }
+}
+
+test "a third of a microsecond for each comparison makes a loop worse" {
+  found = [ring("a", 2, 2), ring("b", 3, 3.000001)]
+  expect shortlist(found, 1).shown == [found[1]]
+}
+
+// With so few sizes and errors, ties are common. Every size divides 12.
+data Shape { size: RingSize, error: WholeSeconds }
+type RingSize = Int where 2 <= it <= 4
+type WholeSeconds = Int where 1 <= it <= 6
+
+test "the shortlist matches taking the first of the worst, again and again" (shapes: List<Shape>) {
+  var found = List<Contradiction>()
+  for at, shape in shapes {
+    found.push(ring("{at}:", shape.size, Seconds.units(shape.error * 1_000_000)))
+  }
+
+  var twelfths = shapes.map(shape => shape.error * 12 / shape.size), shown = List<Contradiction>()
+  for taken in 1..=found.size {
+    worst = twelfths.find_max_by(badness => badness) else panic("some are left")
+    twelfths[worst] = 0
+    shown.push(found[worst])
+    expect shortlist(found, taken) == Shortlist { shown, left_out: found.size - taken }
+  }
+
+  expect shortlist(found, found.size + 1) == Shortlist { shown, left_out: 0 }
+}
