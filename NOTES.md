@@ -72,3 +72,4 @@
 - `pick` reports a mistake in the file before a wrong name or a SEATS that's out of range.
 - A bad `--worst`, or one on `compare` or `pick`, is reported before the file is read.
 - The number of loops that aren't shown has commas from 1,000 up, as the number of contradictions does.
+- An N for `--worst` that's above 2^63 - 1 is refused as out of range.

@@ -5,21 +5,25 @@ import seat_race { Analysis, Tolerance }
 import system
 import seat_race/results_file
 import ./report
+import ./worst { LoopCount }
 
 // Ranks rowers from seat races. FILE is CSV, with the columns session, race, distance, boat, time
 // and crew, or - for standard input.
 data Options {
   // seconds per 1000 m that a comparison may be off
   tolerance: Tolerance = seat_race.default_tolerance,
+  worst: LoopCount?,  // have report print just the N worst loops, worst first
   command: Command,
-}
+} where worst is none or command is :report(_), "--worst is only for report"
 
 type Command =
   | report(file: cli.FileOrDash)  // print the standings, contradictions and comparisons
   | compare(file: cli.FileOrDash, rower: Text, rival: Text)  // estimate the margin between two
   | pick(file: cli.FileOrDash, seats: Int, rower: List<Text>)  // say who has earned a seat
 
-Options is cli.Cli { tolerance as "-t --tolerance SECONDS", command as "COMMAND" }
+Options is cli.Cli {
+  tolerance as "-t --tolerance SECONDS", worst as "--worst N", command as "COMMAND"
+}
 
 type Failure = bad_results(Text) | bad_request(Text) | read_failed(Text) | write_failed(Text)
 
@@ -50,7 +54,7 @@ fn pick(analysis: Analysis, seats: Int, typed: [Text]) -> Text {
 
 fn run(options: Options) {
   output = match options.command {
-    :report(file) => report.full(analyze_file(file, options.tolerance))
+    :report(file) => report.full(analyze_file(file, options.tolerance), options.worst)
     :compare(file, rower, rival) => compare(analyze_file(file, options.tolerance), rower, rival)
     :pick(file, seats, rowers) => pick(analyze_file(file, options.tolerance), seats, rowers)
   }

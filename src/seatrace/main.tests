@@ -5,9 +5,16 @@ import server/scenarios { CommandResult, run_command, start_command, write_file 
 const squad: Str = embed "../../examples/squad.csv"
 const squad_report: Str = embed "../../examples/squad.txt"
 const week: Str = embed "../../examples/week.csv"
+const friday: Str = embed "../../examples/friday.csv"
+const friday_report: Str = embed "../../examples/friday.txt"
 
 fn with_tool(scene: fn()) {
-  scenarios.run(main, autostart: false, files: [("squad.csv", squad), ("week.csv", week)], scene)
+  scenarios.run(
+    main,
+    autostart: false,
+    files: [("squad.csv", squad), ("week.csv", week), ("friday.csv", friday)],
+    scene,
+  )
 }
 
 const plain = """
@@ -53,6 +60,79 @@ test "the report says what tolerance a dispute needs" with scenarios {
     input = squad.replace("Wed,2,1000,Blue,3:46.0", "Wed,2,1000,Blue,3:46.02")
     expect run_command("report -", input: input).stdout
       .contains("Group 1 needs a tolerance of 1.51.\n\nLoop 1 is out by 4.51,")
+  })
+}
+
+test "the worst loop takes the place of the list, and the rest of the report stays" with scenarios {
+  before = friday_report.cut_text("Loop 2").0
+  after = friday_report.cut_text("Races to check first").1 else panic("the loops share races")
+  expected = "{before}2 more loops aren't shown.\n\nRaces to check first{after}"
+  with_tool(() => {
+    expect run_command("report friday.csv") == CommandResult { stdout: friday_report }
+    expect run_command("report friday.csv --worst 1") == CommandResult { stdout: expected }
+    expect run_command("--worst 1 report friday.csv") == CommandResult { stdout: expected }
+  })
+}
+
+// Each loop's title as far as its comma, and any line about those that are left out.
+fn loop_lines(command: Str, input: Str = "") -> List<Text> {
+  run_command(command, input: input).stdout
+    .lines()
+    .filter(line => line.starts_with("Loop ") or line.ends_with(" shown."))
+    .map(line => "{line.cut(',').0}")
+}
+
+test "the worst loops are numbered from the worst, and the others are counted" with scenarios {
+  with_tool(() => {
+    expect loop_lines("report friday.csv --worst 2")
+      == ["Loop 1 is out by 2.40", "Loop 2 is out by 3.40", "1 more loop isn't shown."]
+    for limit in [3, 50] {
+      expect loop_lines("report friday.csv --worst {limit}")
+        == ["Loop 1 is out by 2.40", "Loop 2 is out by 3.40", "Loop 3 is out by 2.00"]
+    }
+  })
+}
+
+test "equally bad loops keep their order, but rounding doesn't make them equal" with scenarios {
+  with_tool(() => {
+    expect loop_lines("report - --worst 2", friday.replace("3:44.0", "3:45.6"))
+      == ["Loop 1 is out by 3.20", "Loop 2 is out by 2.80", "1 more loop isn't shown."]
+    expect loop_lines("report - --worst 2", friday.replace("3:44.0", "3:45.58"))
+      == ["Loop 1 is out by 3.19", "Loop 2 is out by 4.19", "1 more loop isn't shown."]
+  })
+}
+
+test "the worst loops are among those that disagree at the coach's tolerance" with scenarios {
+  with_tool(() => {
+    expect run_command("report friday.csv --worst 1 -t 1.1").stdout
+      .contains("\n2 contradictions at")
+    expect loop_lines("report friday.csv --worst 1 -t 1.1")
+      == ["Loop 1 is out by 2.40", "1 more loop isn't shown."]
+
+    settled = run_command("report friday.csv --worst 1 -t 1.2")
+    expect settled.stdout.contains("No contradictions")
+    expect settled == run_command("report friday.csv -t 1.2")
+    expect run_command("report squad.csv --worst 1") == CommandResult { stdout: squad_report }
+  })
+}
+
+test "--worst is for a report, takes a whole number from 1, and is in the help" with scenarios {
+  with_tool(() => {
+    for (command, reason) in [
+      ("report friday.csv --worst 0", "must be at least 1"),
+      ("report friday.csv --worst -1", "must be at least 1"),
+      ("report friday.csv --worst 1.5", "has to be an integer"),
+      ("report friday.csv --worst all", "has to be an integer"),
+      ("report friday.csv --worst", "needs a value after it: N"),
+      ("report missing.csv --worst 0", "must be at least 1"),
+      ("compare friday.csv Ann Cat --worst 1", "is only for report"),
+      ("pick friday.csv 1 Ann Cat --worst 1", "is only for report"),
+    ] {
+      expect run_command(command)
+        == CommandResult { exit_code: 2, stderr: "seatrace: --worst {reason} (see --help)\n" }
+    }
+
+    expect run_command("--help").stdout.contains("--worst N")
   })
 }
 

@@ -5,10 +5,12 @@ import ../races { to_hundredths }
 import ../../seat_race {
   Analysis, Certainty, Comparison, Contradiction, Group, Pick, RaceId, Seconds,
 }
+import ./worst { LoopCount, Shortlist }
 
-pub fn full(analysis: Analysis) -> Text {
+// With a `loop_limit`, it prints just that many of the worst loops.
+pub fn full(analysis: Analysis, loop_limit: LoopCount? = none) -> Text {
   comparisons = analysis.standings.comparisons
-  var sections = standings_sections(analysis) + contradiction_sections(analysis)
+  var sections = standings_sections(analysis) + contradiction_sections(analysis, loop_limit)
   if not comparisons.is_empty() {
     rows = comparisons.map(found => step_row(if found.swing < 0 { found.flipped() } else { found }))
     sections.push(section("Comparisons", rows))
@@ -111,7 +113,7 @@ fn group_rows(group: Group, comparisons: [Comparison]) -> List<List<Text>> {
   rows
 }
 
-fn contradiction_sections(analysis: Analysis) -> List<Text> {
+fn contradiction_sections(analysis: Analysis, loop_limit: LoopCount?) -> List<Text> {
   if analysis.standings.comparisons.is_empty() { return [] }
 
   found = analysis.contradictions
@@ -128,12 +130,22 @@ fn contradiction_sections(analysis: Analysis) -> List<Text> {
     summary.add("Group {at + 1} needs a tolerance of {seconds(needed)}.\n")
   }
 
+  listed = if loop_limit is some(limit) {
+    worst.shortlist(found, limit)
+  } else {
+    Shortlist { shown: found, left_out: 0 }
+  }
+
   var sections: List<Text> = [summary]
-  for at, contradiction in found {
+  for at, contradiction in listed.shown {
     allowed = analysis.tolerance * contradiction.steps.size
     error = seconds_above(contradiction.disagreement(), allowed)
     title = "Loop {at + 1} is out by {error}, which is more than the {exact(allowed)} allowed"
     sections.push(section(title, contradiction.steps.map(step => step_row(step))))
+  }
+
+  if listed.left_out > 0 {
+    sections.push("{listed.left_out.with_noun("more loop isn't", "more loops aren't")} shown.\n")
   }
 
   if found.size > 1 { sections.extend(suspect_sections(found)) }

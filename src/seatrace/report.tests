@@ -183,6 +183,54 @@ test "the report shows each table, loop and unused race of the analysis" (season
   expect rows_under(text, "Not ranked") == analysis.unranked
 }
 
+test "the worst loop may be in any group" {
+  analysis = seat_race.analyze([
+    race("1", "Ann", 200, "Bea", 200),
+    race("2", "Bea", 200, "Ann", 200),
+    race("3", "Ann", 200, "Bea", 203),
+    race("1", "Cat", 200, "Dee", 200, session: "Tue"),
+    race("2", "Dee", 200, "Cat", 200, session: "Tue"),
+    race("3", "Cat", 200, "Dee", 208, session: "Tue"),
+  ])
+  expect full(analysis, 1).contains("""
+    2 contradictions at a tolerance of 0.5 for each comparison.
+    Group 1 needs a tolerance of 0.75.
+    Group 2 needs a tolerance of 2.00.
+
+    Loop 1 is out by 4.00, which is more than the 1 allowed
+      Tue #1 and #2  Dee tied with Cat     the gap moved 0 s over 1000 m
+      Tue #2 and #3  Cat beat Dee by 4.00  the gap moved 8 s over 1000 m
+
+    1 more loop isn't shown.
+
+    Comparisons
+    """)
+}
+
+test "a limit prints the shortlist in place of the loops, and changes nothing else" (
+  outcomes: FewOutcomes,
+) {
+  analysis = seat_race.analyze(races_of(outcomes.map(outcome => (outcome, true))))
+  found = analysis.contradictions
+  parts = full(analysis).split_text("\n\n").map(part => "{part}")
+  first = parts.find_where(part => part.starts_with("Loop 1 ")) else parts.size
+  for limit in 1..=found.size + 1 {
+    var expected = copy parts[..first]
+    for at, contradiction in worst.shortlist(found, limit).shown {
+      was_at = found.find(contradiction) else panic("it's one of the loops")
+      expected.push(parts[first + was_at].replace("Loop {was_at + 1} ", "Loop {at + 1} "))
+    }
+
+    left_out = found.size - limit
+    if left_out == 1 { expected.push("1 more loop isn't shown.") }
+    if left_out > 1 { expected.push("{left_out} more loops aren't shown.") }
+    expected.extend(parts[first + found.size..])
+    expect full(analysis, limit) == expected.join("\n\n")
+  }
+}
+
+type FewOutcomes = List<Outcome> where it.size <= 12
+
 test "a head to head says who is faster, and by the estimate's margin" (
   season: Season,
   one: Rower,
