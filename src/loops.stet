@@ -32,7 +32,7 @@ pub spec fn is_chain(steps: [Comparison]) -> Bool {
 // In microseconds, and rounded down, so that rounding never makes a loop disagree.
 spec fn exact_margin(step: Comparison) -> Int { (step.swing.units * 500).floor_div(step.distance) }
 
-spec fn total_margin(steps: [Comparison]) -> Int { steps.sum(step => exact_margin(step)) }
+pub spec fn total_margin(steps: [Comparison]) -> Int { steps.sum(step => exact_margin(step)) }
 
 // Whether the steps lead back to the first rower, and make them faster than themselves by more than
 // the tolerance explains.

@@ -1,4 +1,5 @@
 // Chooses the loops that are most worth the coach's time.
+import ../loops { total_margin }
 import ../../seat_race { Contradiction }
 
 pub type LoopCount = Int where it >= 1
@@ -6,16 +7,64 @@ pub type LoopCount = Int where it >= 1
 // The loops to print, in order, and how many others there are.
 pub data Shortlist { shown: List<Contradiction>, left_out: Int }
 
-// Worst first. Loops that are equally bad stay in the order given.
+// Whether it's out by more for each comparison.
+spec fn is_worse(one: Contradiction, other: Contradiction) -> Bool {
+  total_margin(one.steps) * other.steps.size > total_margin(other.steps) * one.steps.size
+}
+
+// Whether `order` has each loop's position once: worst first, and equally bad ones as they came.
+spec fn is_worst_first(order: [Size], found: [Contradiction]) -> Bool {
+  order.size == found.size
+    and (every at in order { at < found.size })
+    and (every at in 0..found.size { order.has(at) })
+    and every later in 0..order.size {
+      every earlier in 0..later {
+        one = order[earlier]
+        other = order[later]
+        is_worse(found[one], found[other])
+          or (one < other and not is_worse(found[other], found[one]))
+      }
+    }
+}
+
 pub fn shortlist(found: [Contradiction], limit: LoopCount) -> Shortlist {
-  var shown = copy found
-  shown.sort_with((one, other) => is_worse(one, other))
-  shown.truncate(limit)
+  require found.all(contradiction => contradiction.steps.size > 0)
+  claim result.shown.size == min(limit, found.size)
+  claim result.shown.size + result.left_out == found.size
+  claim any order: List<Size> {
+    is_worst_first(order, found) and every at, shown in result.shown { shown == found[order[at]] }
+  }
+
+  // The coach is never sent to one loop while a worse one is hidden.
+  claim every hidden in found {
+    result.shown.has(hidden) or every shown in result.shown { not is_worse(hidden, shown) }
+  }
+
+  shown = worst_first(found).first_items(limit).map(at => found[at])
   Shortlist { shown, left_out: found.size - shown.size }
 }
 
-// Whether it's out by more for each comparison. Multiplying across avoids a division's rounding.
-fn is_worse(one: Contradiction, other: Contradiction) -> Bool {
-  i128(one.disagreement().units) * other.steps.size
-    > i128(other.disagreement().units) * one.steps.size
+fn worst_first(found: [Contradiction]) -> List<Size> {
+  require found.all(contradiction => contradiction.steps.size > 0)
+  claim is_worst_first(result, found)
+
+  var ranks = List.filled_by(found.size, at => rank_of(found[at], at))
+  ranks.sort_with(comes_before)
+  ranks.map(rank => rank.position)
+}
+
+// What a loop is out by in microseconds, its number of comparisons and where it came.
+data Rank { error: Int, size: Size, position: Size } where size > 0
+
+fn rank_of(contradiction: Contradiction, position: Size) -> Rank {
+  require contradiction.steps.size > 0
+  claim result.error == total_margin(contradiction.steps)
+
+  Rank { error: contradiction.disagreement().units, size: contradiction.steps.size, position }
+}
+
+// Multiplying across avoids a division's rounding.
+fn comes_before(one: Rank, other: Rank) -> Bool {
+  lead = i128(one.error) * other.size - i128(other.error) * one.size
+  lead > 0 or (lead == 0 and one.position < other.position)
 }
