@@ -41,6 +41,15 @@ season 60 > typo.csv
 "$PROGRAM" report typo.csv > out
 grep -A1 '^Races to check first' out | grep -qx '  s500 #3'
 
+# The worst loop is printed and the others are counted. Nothing outside the list of loops changes.
+"$PROGRAM" report typo.csv --worst 1 > worst
+test "$(grep -c '^Loop ' worst)" = 1
+left_out=$(($(grep -c '^Loop ' out) - 1))
+grep -qx "$(printf '%d,%03d' $((left_out / 1000)) $((left_out % 1000))) more loops aren't shown." worst
+without_loops() { sed -e '/^Loop /,/^$/d' -e '/ shown\.$/,/^$/d' "$1"; }
+without_loops out > expected
+without_loops worst | diff expected -
+
 # With exact times and no tolerance, the 8 fastest of 20 candidates are in.
 names() { seq -f 'r%g' -s "$3" "$1" 10 "$2"; }
 "$PROGRAM" pick exact.csv 8 $(names 0 190 ' ') --tolerance 0 > out
