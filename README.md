@@ -10,12 +10,18 @@ and which swap to row next.
     stet build src/seatrace/main.stet -o tmp/seatrace
     tmp/seatrace report examples/squad.csv
     tmp/seatrace report examples/squad.csv --tolerance 1.5
+    tmp/seatrace report examples/friday.csv --worst 2
     tmp/seatrace compare examples/squad.csv Ann Cat
     tmp/seatrace pick examples/week.csv 2 Ann Cat Eve Gil
 
 `report` prints each group's standings, the contradictions, every comparison and what didn't count,
 as in [examples/squad.txt](examples/squad.txt). `compare` prints the margin between two rowers, its
 give-or-take and a chain that links them, or says that none does. `pick` [picks a crew](#picking-a-crew).
+
+`report --worst N` prints just the N worst loops of all the groups, worst first, and says how many
+more there are. A loop is worse if it's out by more for each comparison, before any rounding to the
+hundredth, and equally bad loops keep their usual order. The rest of the report still goes by all the
+loops. N is a whole number, at least 1. Any other N, or the option on `compare` or `pick`, exits with 2.
 
 The exit code is 0 for an answer (even one with contradictions), 1 for a mistake in the file, 2 for a
 bad command line or a file that can't be read, and 3 if the output couldn't be written. If its reader
@@ -132,6 +138,9 @@ Proved, for every call that returns:
 - Every loop of those comparisons that disagrees at the given tolerance shares a comparison with a
   reported loop. A group, and an estimate within it, is in dispute exactly when one of its loops
   disagrees. Here each margin in a loop is rounded down to the microsecond.
+- The loops that are chosen for `--worst N` are the N worst, or all if there are no more, worst first
+  and with ties in their usual order. Those chosen and the number left out add up to all the loops.
+  Here too each margin is rounded down to the microsecond. Printing them is only tested.
 - Two ranked rowers have a give-or-take if and only if a chain links them. One is clearly faster
   exactly when their rounded margin is more than it, and so never without a chain or a lead.
 - `pick` refuses exactly a bad number of seats, a name that isn't in the results and a rower named
@@ -172,7 +181,8 @@ Only tested:
   and spellings, and read back.
 - That a ditto mark, a seat with no letter or digit, and a line break in a cell are refused.
 - That the output shows what the analysis and the pick hold, and that the command passes on the file,
-  the tolerance, the seats and the names.
+  the tolerance, the seats, the names and `--worst`.
+- That `--worst` changes nothing outside the list of loops, and that a bad use of it is refused.
 
 A season of 6,000 races among 200 rowers takes about two seconds. With 1,000 rowers and thousands of
 contradictions, it takes about 20. Among 200 rowers, picking from 20 candidates adds a fraction of a
