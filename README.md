@@ -18,10 +18,11 @@ and which swap to row next.
 as in [examples/squad.txt](examples/squad.txt). `compare` prints the margin between two rowers, its
 give-or-take and a chain that links them, or says that none does. `pick` [picks a crew](#picking-a-crew).
 
-`report --worst N` prints just the N worst loops of all the groups, worst first, and says how many
-more there are. A loop is worse if it's out by more for each comparison, before any rounding to the
-hundredth, and equally bad loops keep their usual order. The rest of the report still goes by all the
-loops. N is a whole number, at least 1. Any other N, or the option on `compare` or `pick`, exits with 2.
+`report --worst N` prints just the N worst of the loops that the report would list, across all groups,
+worst first, and says how many more there are. A loop is worse if it's out by more for each comparison,
+before any rounding to the hundredth, and equally bad loops keep their usual order. The rest of the
+report still goes by all the loops. N is a whole number, at least 1. Any other N, or the option on
+`compare` or `pick`, exits with 2.
 
 The exit code is 0 for an answer (even one with contradictions), 1 for a mistake in the file, 2 for a
 bad command line or a file that can't be read, and 3 if the output couldn't be written. If its reader
@@ -119,6 +120,9 @@ The result's `certainty()` has `give_or_take` and `is_clearly_faster` for any tw
 
 ## What's proved, and what isn't
 
+The proofs are about the answers that are worked out, and printing them is only tested. Wherever a
+loop is judged, each of its margins is first rounded down to the microsecond.
+
 Proved, for every call that returns:
 
 - A `Race` keeps each boat's name, crew and time together. It's refused exactly when the boats have
@@ -135,12 +139,12 @@ Proved, for every call that returns:
   three is rounded to the hundredth.
 - Reported loops, and an estimate's chain, are made of the comparisons that were ranked. A loop's
   `races` are just those of its comparisons, each once.
-- Every loop of those comparisons that disagrees at the given tolerance shares a comparison with a
-  reported loop. A group, and an estimate within it, is in dispute exactly when one of its loops
-  disagrees. Here each margin in a loop is rounded down to the microsecond.
-- The loops that are chosen for `--worst N` are the N worst, or all if there are no more, worst first
-  and with ties in their usual order. Those chosen and the number left out add up to all the loops.
-  Here too each margin is rounded down to the microsecond. Printing them is only tested.
+- Every loop that disagrees is reported, or shares a comparison with one that is. So the worst loop
+  of all may not be among those reported.
+- A group, and an estimate within it, is in dispute exactly when one of its loops disagrees.
+- `--worst N` chooses the N worst of the reported loops, or all if there are no more, worst first and
+  with ties in their usual order. Those chosen and the number left out add up to the reported loops.
+  Rounding to the microsecond can break a tie, over a distance such as 1500 m.
 - Two ranked rowers have a give-or-take if and only if a chain links them. One is clearly faster
   exactly when their rounded margin is more than it, and so never without a chain or a lead.
 - `pick` refuses exactly a bad number of seats, a name that isn't in the results and a rower named
@@ -154,6 +158,11 @@ Proved, for every call that returns:
   reading them are only tested.
 - No race of an accepted file has a pace outside the limits, and the check of a pace passes every one
   within them.
+
+**Who is clearly faster, and so who is picked, rests on two numbers that aren't proved.** The size of
+a give-or-take is only tested. The check on margins allows for rounding, so a margin that's
+exactly between two hundredths can round the wrong way, and make a close call clear.
+[REVIEWS.md](REVIEWS.md) has a file where it does.
 
 Checked on every call, so that a fault would stop the program and not give a wrong answer:
 
