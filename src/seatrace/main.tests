@@ -74,11 +74,11 @@ test "the worst loop takes the place of the list, and the rest of the report sta
   })
 }
 
-// Each loop's title as far as its comma, and any line about those that are left out.
+// Each loop's title, and any line about those that are added or left out, as far as its comma.
 fn loop_lines(command: Str, input: Str = "") -> List<Text> {
   run_command(command, input: input).stdout
     .lines()
-    .filter(line => line.starts_with("Loop ") or line.ends_with(" shown."))
+    .filter(line => line.starts_with("Loop ") or line.contains(" shown"))
     .map(line => "{line.cut(',').0}")
 }
 
@@ -113,6 +113,82 @@ test "the worst loops are among those that disagree at the coach's tolerance" wi
     expect settled.stdout.contains("No contradictions")
     expect settled == run_command("report friday.csv -t 1.2")
     expect run_command("report squad.csv --worst 1") == CommandResult { stdout: squad_report }
+  })
+}
+
+const two_disputes = """
+  session,race,distance,boat,time,crew
+  Mon,1,1000,Blue,3:40.0,Ann / Bea
+  Mon,1,1000,Red,3:42.0,Cat / Dee
+  Mon,2,1000,Blue,3:41.0,Cat / Bea
+  Mon,2,1000,Red,3:41.0,Ann / Dee
+  Tue,1,1000,Blue,3:46.0,Ann / Bea
+  Tue,1,1000,Red,3:42.0,Cat / Dee
+  Tue,2,1000,Blue,3:41.0,Cat / Bea
+  Tue,2,1000,Red,3:41.0,Ann / Dee
+  Wed,1,1000,Blue,3:40.0,Ann / Bea
+  Wed,1,1000,Red,3:42.0,Eve / Dee
+  Wed,2,1000,Blue,3:41.0,Eve / Bea
+  Wed,2,1000,Red,3:41.0,Ann / Dee
+  Thu,1,1000,Blue,3:44.0,Ann / Bea
+  Thu,1,1000,Red,3:42.0,Eve / Dee
+  Thu,2,1000,Blue,3:41.0,Eve / Bea
+  Thu,2,1000,Red,3:41.0,Ann / Dee
+  """
+
+const also_shown = "Also shown, so that no contradiction is hidden:"
+
+test "a contradiction that the worst loops would hide is also shown" with scenarios {
+  with_tool(() => {
+    whole = run_command("report -", input: two_disputes)
+    expect whole.stdout.contains("Loop 1 is out by 3.00")
+    expect whole.stdout.contains("Loop 2 is out by 2.00")
+    expect run_command("report - --worst 1", input: two_disputes)
+      == CommandResult { stdout: whole.stdout.replace("Loop 2", "{also_shown}\n\nLoop 2") }
+    expect run_command("report - --worst 2", input: two_disputes) == whole
+  })
+}
+
+// The rows of a session in which the winner beats the loser by this many tenths.
+fn win(session: Str, winner: Str, loser: Str, tenths: Int) -> Text {
+  time = 2200 + 2 * tenths
+  """
+
+    {session},1,1000,Blue,3:40.0,{winner} / Bea
+    {session},1,1000,Red,{time / 10}.{time % 10},{loser} / Dee
+    {session},2,1000,Blue,3:41.0,{loser} / Bea
+    {session},2,1000,Red,3:41.0,{winner} / Dee
+    """
+}
+
+test "a loop that shares a comparison with a printed one isn't added" with scenarios {
+  with_tool(() => {
+    expect loop_lines("report - --worst 1", two_disputes + win("Fri", "Ann", "Cat", 8)) == [
+      "Loop 1 is out by 3.00",
+      "Also shown",
+      "Loop 2 is out by 2.00",
+      "1 more loop isn't shown.",
+    ]
+  })
+}
+
+test "a loop is added to cover one that even the full report doesn't print" with scenarios {
+  input = "session,race,distance,boat,time,crew"
+    + win("Mon", "Ann", "Cat", 10)
+    + win("Tue", "Cat", "Ann", 30)
+    + win("Wed", "Ann", "Cat", 5)
+    + win("Thu", "Cat", "Eve", 10)
+    + win("Fri", "Eve", "Gil", 10)
+    + win("Sat", "Gil", "Ida", 10)
+    + win("Sun", "Ida", "Ann", 10)
+  with_tool(() => {
+    expect run_command("report -", input: input).stdout.contains("\n3 contradictions at")
+    expect loop_lines("report - --worst 1", input) == [
+      "Loop 1 is out by 4.00",
+      "Also shown",
+      "Loop 2 is out by 3.50",
+      "1 more loop isn't shown.",
+    ]
   })
 }
 
