@@ -1,4 +1,4 @@
-import ./fixtures { Outcome, beats, comparisons_of, parts_per_microsecond, unrounded_margin }
+import ./fixtures { Outcome, beats, comparisons_of, every_bad_loop }
 
 // Each loop as its rowers, in order.
 fn rounds(comparisons: [Comparison], tolerance: Tolerance) -> List<Text> {
@@ -29,30 +29,12 @@ test "a long loop is found" {
   expect find(ring, 0.5) == [Contradiction { steps: ring }]
 }
 
-// Every loop that continues `path`, visits no rower twice and disagrees, found by trying them all.
-fn every_bad_loop(
-  path: [Comparison],
-  steps: [Comparison],
-  tolerance: Tolerance,
-) -> List<List<Comparison>> {
-  end = path[path.size - 1].rival
-  if end == path[0].rower {
-    allowed = tolerance.units * parts_per_microsecond * path.size
-    return if path.sum(step => unrounded_margin(step)) > allowed { [copy path] } else { [] }
-  }
-
-  steps
-    .filter(step => step.rower == end and not path.any(earlier => earlier.rival == step.rival))
-    .flat_map(step => every_bad_loop(path + [step], steps, tolerance))
-}
-
 type FewOutcomes = List<Outcome> where it.size <= 14
 
 test "the report matches a search of every loop" (outcomes: FewOutcomes) {
   tolerance: Tolerance = each(0, 0.5, 1.5)
   evidence = comparisons_of(outcomes)
-  steps = evidence + evidence.map(comparison => comparison.flipped())
-  bad_loops = steps.flat_map(step => every_bad_loop([step], steps, tolerance))
+  bad_loops = every_bad_loop(evidence, tolerance)
 
   found = find(evidence, tolerance)
   for contradiction in found { expect bad_loops.has(contradiction.steps) }

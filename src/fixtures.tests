@@ -78,6 +78,28 @@ pub fn comparisons_of(outcomes: [Outcome]) -> List<Comparison> {
   })
 }
 
+// Every loop that visits no rower twice and disagrees, found by trying them all.
+pub fn every_bad_loop(evidence: [Comparison], tolerance: Seconds) -> List<List<Comparison>> {
+  steps = evidence + evidence.map(comparison => comparison.flipped())
+  steps.flat_map(step => bad_loops_from([step], steps, tolerance))
+}
+
+fn bad_loops_from(
+  path: [Comparison],
+  steps: [Comparison],
+  tolerance: Seconds,
+) -> List<List<Comparison>> {
+  end = path[path.size - 1].rival
+  if end == path[0].rower {
+    allowed = tolerance.units * parts_per_microsecond * path.size
+    return if path.sum(step => unrounded_margin(step)) > allowed { [copy path] } else { [] }
+  }
+
+  steps
+    .filter(step => step.rower == end and not path.any(earlier => earlier.rival == step.rival))
+    .flat_map(step => bad_loops_from(path + [step], steps, tolerance))
+}
+
 // One race of a drawn season, in which two crews of three keep trading rowers. Repeats and swaps
 // back are common, so that a race is often in several comparisons.
 pub data Heat { change: Change, lead: Tenths }

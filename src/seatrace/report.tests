@@ -1,4 +1,4 @@
-import ../fixtures { Outcome, Rower, race }
+import ../fixtures { Outcome, Rower, every_bad_loop, race }
 import ../../seat_race { Race }
 
 test "a report with nothing valid says why" {
@@ -226,6 +226,29 @@ test "a limit prints the shortlist in place of the loops, and changes nothing el
     if left_out > 1 { expected.push("{left_out} more loops aren't shown.") }
     expected.extend(parts[first + found.size..])
     expect full(analysis, limit) == expected.join("\n\n")
+  }
+}
+
+// The rows of each printed loop.
+fn printed_loops(text: Str) -> List<Text> {
+  text.split_text("\n\n").filter(part => part.starts_with("Loop ")).map(part => "{part}")
+}
+
+fn covers(printed: [Text], bad_loop: [Comparison]) -> Bool {
+  bad_loop.any(
+    step => printed.any(rows => rows.contains("  {step.before} and #{step.after.name} "))
+  )
+}
+
+test "whatever the limit, every loop that disagrees shares a comparison with a printed one" (
+  outcomes: FewOutcomes,
+) {
+  tolerance: Seconds = each(0, 0.5)
+  analysis = seat_race.analyze(races_of(outcomes.map(outcome => (outcome, true))), tolerance)
+  bad_loops = every_bad_loop(analysis.standings.comparisons, tolerance)
+  for limit in [none, 1, 2, 3] {
+    printed = printed_loops(full(analysis, limit))
+    expect bad_loops.all(bad_loop => covers(printed, bad_loop))
   }
 }
 
