@@ -2,10 +2,7 @@
 
 ## Open questions about the spec
 
-- For `--worst`, should a microsecond's rounding break a tie? What a loop is out by is the sum of its
-  margins, each rounded down to the microsecond, and for now the order goes by that. So over a
-  distance such as 1500 m, two loops that are equally bad on paper can differ by a microsecond, and
-  change places.
+None.
 
 ## Rules that must always hold
 
@@ -17,8 +14,8 @@
 4. When the results all agree, the standings give exactly the differences that they add up to, apart
    from rounding.
 5. Every loop that's reported is real, and disagrees by more than my tolerance.
-6. No contradiction is hidden: every loop that disagrees is reported, or shares a comparison with
-   one that is. With `--worst`, a reported loop is either printed or counted as not shown.
+6. No contradiction is hidden: with or without `--worst`, every loop that disagrees is printed, or
+   shares a comparison with one that is. Being counted as not shown isn't enough.
 7. Nothing in my file is dropped silently. A mistake is refused with its line, and a race that
    gave no comparison is named.
 8. No accepted file has a pace faster than 1:40 or slower than 20:00 per 1000 m, and none is refused
@@ -58,6 +55,10 @@
 - Two comparisons of the same two rowers are a loop of two.
 - A loop that's out by exactly what's allowed doesn't disagree. Each of its margins is first rounded
   down to the microsecond, so rounding never makes it disagree.
+- `--worst` orders loops by their margins rounded down to the microsecond. So over a distance such as
+  1500 m, two loops that are equally bad on paper can differ by a microsecond, and change places.
+- Where `--worst` has a choice of loops to add, it does without the least bad first. None that it adds
+  could be left out, though another choice might take fewer.
 - What a loop is out by is shown to the hundredth, or in full if it would then look allowed.
 - Rowers whose times behind round to the same hundredth share a place, and are listed by name.
 - `compare` rounds the exact margin, and the table rounds each time behind. So they can differ by

@@ -18,11 +18,13 @@ and which swap to row next.
 as in [examples/squad.txt](examples/squad.txt). `compare` prints the margin between two rowers, its
 give-or-take and a chain that links them, or says that none does. `pick` [picks a crew](#picking-a-crew).
 
-`report --worst N` prints just the N worst of the loops that the report would list, across all groups,
-worst first, and says how many more there are. A loop is worse if it's out by more for each comparison,
-before any rounding to the hundredth, and equally bad loops keep their usual order. The rest of the
-report still goes by all the loops. N is a whole number, at least 1. Any other N, or the option on
-`compare` or `pick`, exits with 2.
+`report --worst N` prints the N worst of the loops that the report would list, across all groups, worst
+first. A loop is worse if it's out by more for each comparison, before any rounding to the hundredth,
+and equally bad loops keep their usual order. If a loop that disagrees shares no comparison with those
+N, more of the report's loops are added, until every such loop shares one with a loop that's printed.
+They come next, worst first, under "Also shown, so that no contradiction is hidden:". A last line says
+how many aren't shown. The rest of the report still goes by all the loops. N is a whole number, at
+least 1. Any other N, or the option on `compare` or `pick`, exits with 2.
 
 The exit code is 0 for an answer (even one with contradictions), 1 for a mistake in the file, 2 for a
 bad command line or a file that can't be read, and 3 if the output couldn't be written. If its reader
@@ -139,12 +141,12 @@ Proved, for every call that returns:
   three is rounded to the hundredth.
 - Reported loops, and an estimate's chain, are made of the comparisons that were ranked. A loop's
   `races` are just those of its comparisons, each once.
-- Every loop that disagrees is reported, or shares a comparison with one that is. So the worst loop
-  of all may not be among those reported.
+- Every loop that disagrees is in the full report, or shares a comparison with one that is. So the
+  worst loop of all may not be among those reported.
 - A group, and an estimate within it, is in dispute exactly when one of its loops disagrees.
 - `--worst N` chooses the N worst of the reported loops, or all if there are no more, worst first and
-  with ties in their usual order. Those chosen and the number left out add up to the reported loops.
-  Rounding to the microsecond can break a tie, over a distance such as 1500 m.
+  with ties in their usual order. Any that it adds are reported loops too, and the numbers chosen,
+  added and left out add up to the reported loops. Rounding to the microsecond can break a tie, over a distance such as 1500 m.
 - Two ranked rowers have a give-or-take if and only if a chain links them. One is clearly faster
   exactly when their rounded margin is more than it, and so never without a chain or a lead.
 - `pick` refuses exactly a bad number of seats, a name that isn't in the results and a rower named
@@ -167,6 +169,7 @@ exactly between two hundredths can round the wrong way, and make a close call cl
 Checked on every call, so that a fault would stop the program and not give a wrong answer:
 
 - Each reported loop closes, and disagrees by more than the tolerance.
+- With `--worst`, every loop that disagrees shares a comparison with one that's chosen or added.
 - The standings are the least-squares fit: each rower's estimated margins add up to their measured
   ones. For each comparison this allows 2 microseconds, and a billionth of the sum of all the
   margins' sizes, since the fit uses floats. The check itself is only tested.
@@ -191,6 +194,8 @@ Only tested:
 - That a ditto mark, a seat with no letter or digit, and a line break in a cell are refused.
 - That the output shows what the analysis and the pick hold, and that the command passes on the file,
   the tolerance, the seats, the names and `--worst`.
+- That the loops which `--worst` adds come worst first, and that each is needed. The printed loops are
+  compared with a search of every loop on small squads.
 - That `--worst` changes nothing outside the list of loops, and that a bad use of it is refused.
 
 A season of 6,000 races among 200 rowers takes about two seconds. With 1,000 rowers and thousands of

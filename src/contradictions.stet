@@ -1,5 +1,6 @@
 // Chooses which of the loops that disagree to report. There can be exponentially many, so a loop is
 // only reported if it names a pair of races that no shorter or worse one has.
+import ./agreement { Agreement }
 import ./loop_search
 import ./loops { Tolerance, disagrees, is_made_of }
 import ./races { RaceId, Seconds }
@@ -87,6 +88,61 @@ pub fn find(comparisons: [Comparison], tolerance: Tolerance) -> List<Contradicti
       findings.add_if_new(candidate)
     }
   }
+}
+
+// Returns the positions of the later loops that have to be reported with the first `count`, so that
+// none is hidden. Starting from the last, each is left out if the rest can do without it.
+pub fn cover(
+  found: [Contradiction],
+  count: Size,
+  comparisons: [Comparison],
+  tolerance: Tolerance,
+) -> List<Size> {
+  var loop_counts = Map<RacePair, Int>()
+  for contradiction in found {
+    for step in contradiction.steps { loop_counts.increment(pair_of(step)) }
+  }
+
+  var unreported = Agreement(tolerance), needed = List<Size>()
+  if not unreported.admit(comparisons.filter(step => not loop_counts.has(pair_of(step)))) {
+    panic("all the loops together hide none")
+  }
+
+  for at in reverse count..found.size {
+    steps = found[at].steps
+    if unreported.admit(steps.filter(step => loop_counts[pair_of(step)] == 1)) {
+      for step in steps { loop_counts[pair_of(step)] -= 1 }
+    } else {
+      needed.push(at)
+    }
+  }
+
+  needed.reversed()
+}
+
+// Whether the comparisons that are in none of these loops all agree.
+pub fn rest_agrees(
+  found: [Contradiction],
+  comparisons: [Comparison],
+  tolerance: Tolerance,
+) -> Bool {
+  claim if result { hide_none(found, comparisons, tolerance) }
+
+  var pairs = Set<RacePair>()
+  for contradiction in found {
+    invariant every pair in pairs { is_reported(found, pair.0, pair.1) }
+
+    for step in contradiction.steps { pairs.add(pair_of(step)) }
+  }
+
+  unreported = loops.both_ways(comparisons).filter(step => not pairs.has(pair_of(step)))
+  prove every step: Comparison {
+    if loops.is_step_of(step, comparisons) {
+      unreported.has(step) or is_reported(found, step.before, step.after)
+    }
+  }
+
+  loops.all_agree(unreported, tolerance)
 }
 
 fn shortest_first(steps: [Comparison], tolerance: Tolerance) -> List<Contradiction> {

@@ -41,12 +41,15 @@ season 60 > typo.csv
 "$PROGRAM" report typo.csv > out
 grep -A1 '^Races to check first' out | grep -qx '  s500 #3'
 
-# The worst loop is printed and the others are counted. Nothing outside the list of loops changes.
+# The typo spoils two comparisons, so the worst loop is printed, and one for the other comparison.
+# The rest are counted, and nothing outside the list of loops changes.
 "$PROGRAM" report typo.csv --worst 1 > worst
-test "$(grep -c '^Loop ' worst)" = 1
-left_out=$(($(grep -c '^Loop ' out) - 1))
+test "$(grep -c '^Loop ' worst)" = 2
+sed -n '/^Loop 1 /,/^$/p' worst | grep -q 's500 #2 and #3'
+sed -n '/^Also shown/,/ shown\.$/p' worst | grep -q 's500 #3 and #4'
+left_out=$(($(grep -c '^Loop ' out) - 2))
 grep -qx "$(printf '%d,%03d' $((left_out / 1000)) $((left_out % 1000))) more loops aren't shown." worst
-without_loops() { sed -e '/^Loop /,/^$/d' -e '/ shown\.$/,/^$/d' "$1"; }
+without_loops() { sed -e '/^Loop /,/^$/d' -e '/^Also shown/,/^$/d' -e '/ shown\.$/,/^$/d' "$1"; }
 without_loops out > expected
 without_loops worst | diff expected -
 

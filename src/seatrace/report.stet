@@ -7,7 +7,8 @@ import ../../seat_race {
 }
 import ./worst { LoopCount, Shortlist }
 
-// With a `loop_limit`, it prints just that many of the worst loops.
+// With a `loop_limit`, it prints that many of the worst loops, and only as many of the others as
+// it takes to hide no contradiction.
 pub fn full(analysis: Analysis, loop_limit: LoopCount? = none) -> Text {
   comparisons = analysis.standings.comparisons
   var sections = standings_sections(analysis) + contradiction_sections(analysis, loop_limit)
@@ -131,13 +132,17 @@ fn contradiction_sections(analysis: Analysis, loop_limit: LoopCount?) -> List<Te
   }
 
   listed = if loop_limit is some(limit) {
-    worst.shortlist(found, limit)
+    worst.shortlist(found, limit, analysis.standings.comparisons, analysis.tolerance)
   } else {
     Shortlist { shown: found, left_out: 0 }
   }
 
   var sections: List<Text> = [summary]
-  for at, contradiction in listed.shown {
+  for at, contradiction in listed.shown + listed.also_shown {
+    if at == listed.shown.size {
+      sections.push("Also shown, so that no contradiction is hidden:\n")
+    }
+
     allowed = analysis.tolerance * contradiction.steps.size
     error = seconds_above(contradiction.disagreement(), allowed)
     title = "Loop {at + 1} is out by {error}, which is more than the {exact(allowed)} allowed"

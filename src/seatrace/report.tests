@@ -201,7 +201,11 @@ test "the worst loop may be in any group" {
       Tue #1 and #2  Dee tied with Cat     the gap moved 0 s over 1000 m
       Tue #2 and #3  Cat beat Dee by 4.00  the gap moved 8 s over 1000 m
 
-    1 more loop isn't shown.
+    Also shown, so that no contradiction is hidden:
+
+    Loop 2 is out by 1.50, which is more than the 1 allowed
+      Mon #1 and #2  Bea tied with Ann     the gap moved 0 s over 1000 m
+      Mon #2 and #3  Ann beat Bea by 1.50  the gap moved 3 s over 1000 m
 
     Comparisons
     """)
@@ -216,12 +220,17 @@ test "a limit prints the shortlist in place of the loops, and changes nothing el
   first = parts.find_where(part => part.starts_with("Loop 1 ")) else parts.size
   for limit in 1..=found.size + 1 {
     var expected = copy parts[..first]
-    for at, contradiction in worst.shortlist(found, limit).shown {
+    listed = worst.shortlist(found, limit, analysis.standings.comparisons, analysis.tolerance)
+    for at, contradiction in listed.shown + listed.also_shown {
+      if at == limit {
+        expected.push("Also shown, so that no contradiction is hidden:")
+      }
+
       was_at = found.find(contradiction) else panic("it's one of the loops")
       expected.push(parts[first + was_at].replace("Loop {was_at + 1} ", "Loop {at + 1} "))
     }
 
-    left_out = found.size - limit
+    left_out = found.size - limit - listed.also_shown.size
     if left_out == 1 { expected.push("1 more loop isn't shown.") }
     if left_out > 1 { expected.push("{left_out} more loops aren't shown.") }
     expected.extend(parts[first + found.size..])
@@ -231,7 +240,9 @@ test "a limit prints the shortlist in place of the loops, and changes nothing el
 
 // The rows of each printed loop.
 fn printed_loops(text: Str) -> List<Text> {
-  text.split_text("\n\n").filter(part => part.starts_with("Loop ")).map(part => "{part}")
+  text.split_text("\n\n")
+    .filter(part => part.starts_with("Loop "))
+    .map(part => part.lines()[1..].join("\n"))
 }
 
 fn covers(printed: [Text], bad_loop: [Comparison]) -> Bool {
@@ -249,6 +260,23 @@ test "whatever the limit, every loop that disagrees shares a comparison with a p
   for limit in [none, 1, 2, 3] {
     printed = printed_loops(full(analysis, limit))
     expect bad_loops.all(bad_loop => covers(printed, bad_loop))
+  }
+}
+
+test "loops are added worst first, and each covers one that would be hidden without it" (
+  outcomes: FewOutcomes,
+) {
+  tolerance: Seconds = each(0, 0.5)
+  analysis = seat_race.analyze(races_of(outcomes.map(outcome => (outcome, true))), tolerance)
+  bad_loops = every_bad_loop(analysis.standings.comparisons, tolerance)
+  ranked = printed_loops(full(analysis, Int.max_value()))
+  for limit in 1..=3 {
+    printed = printed_loops(full(analysis, limit))
+    expect printed == ranked.filter(rows => printed.has(rows))
+    for at in limit..printed.size {
+      rest = printed[..at] + printed[at + 1..]
+      expect bad_loops.any(bad_loop => not covers(rest, bad_loop))
+    }
   }
 }
 

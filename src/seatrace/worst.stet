@@ -1,11 +1,17 @@
 // Chooses the loops that are most worth the coach's time.
+import ../contradictions
 import ../loops { total_margin }
-import ../../seat_race { Contradiction }
+import ../../seat_race { Comparison, Contradiction, Tolerance }
 
 pub type LoopCount = Int where it >= 1
 
-// The loops to print, in order, and how many others there are.
-pub data Shortlist { shown: List<Contradiction>, left_out: Int }
+// The worst loops, those that follow them so that no contradiction is hidden, and how many others
+// there are.
+pub data Shortlist {
+  shown: List<Contradiction>,
+  also_shown: List<Contradiction> = [],
+  left_out: Int,
+}
 
 // Whether it's out by more for each comparison.
 spec fn is_worse(one: Contradiction, other: Contradiction) -> Bool {
@@ -27,21 +33,39 @@ spec fn is_worst_first(order: [Size], found: [Contradiction]) -> Bool {
     }
 }
 
-pub fn shortlist(found: [Contradiction], limit: LoopCount) -> Shortlist {
+// `found` has to hide none of the loops of these comparisons that disagree.
+pub fn shortlist(
+  found: [Contradiction],
+  limit: LoopCount,
+  comparisons: [Comparison],
+  tolerance: Tolerance,
+) -> Shortlist {
   require found.all(contradiction => contradiction.steps.size > 0)
   claim result.shown.size == min(limit, found.size)
-  claim result.shown.size + result.left_out == found.size
+  claim result.shown.size + result.also_shown.size + result.left_out == found.size
   claim any order: List<Size> {
     is_worst_first(order, found) and every at, shown in result.shown { shown == found[order[at]] }
   }
 
-  // The coach is never sent to one loop while a worse one is hidden.
-  claim every hidden in found {
-    result.shown.has(hidden) or every shown in result.shown { not is_worse(hidden, shown) }
+  // None of the first loops takes the place of a worse one.
+  claim every other in found {
+    result.shown.has(other) or every shown in result.shown { not is_worse(other, shown) }
   }
 
-  shown = worst_first(found).first_items(limit).map(at => found[at])
-  Shortlist { shown, left_out: found.size - shown.size }
+  claim every added in result.also_shown { found.has(added) }
+
+  // This one is checked on every call.
+  claim contradictions.hide_none(result.shown + result.also_shown, comparisons, tolerance)
+
+  ranked = worst_first(found).map(at => found[at])
+  shown = ranked.first_items(limit)
+  also_shown =
+    contradictions.cover(ranked, shown.size, comparisons, tolerance).map(at => ranked[at])
+  if not contradictions.rest_agrees(shown + also_shown, comparisons, tolerance) {
+    panic("the added loops leave none hidden")
+  }
+
+  Shortlist { shown, also_shown, left_out: found.size - shown.size - also_shown.size }
 }
 
 fn worst_first(found: [Contradiction]) -> List<Size> {

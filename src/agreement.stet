@@ -1,0 +1,68 @@
+// A growing set of comparisons among which no loop disagrees. Like `loops.all_agree`, it has a
+// deficit for each rower that explains every step, but it keeps them from one question to the next.
+import ./loops { Tolerance }
+import ./swaps { Comparison }
+
+pub type Agreement {
+  tolerance: Tolerance,
+  numbers: Map<Text, Size> = Map(),
+  deficits: List<i128> = [],
+  outgoing: List<List<Arc>> = [],
+}
+
+// A step, with its rowers numbered.
+type Arc { from: Size, to: Size, excess: Int }
+
+pub fn Agreement.new(tolerance: Tolerance) -> Agreement { Agreement { tolerance } }
+
+// Adds all of the comparisons and returns true, or adds none if a loop would then disagree.
+pub fn Agreement.admit(edit self, comparisons: [Comparison]) -> Bool {
+  arcs = loops.both_ways(comparisons).map(step => @arc_of(step))
+  for at, arc in arcs {
+    raises = @raises_for(arc) else {
+      // The deficits stay as they are, since they explain the steps that are left too.
+      for added in arcs[..at] { _ = @outgoing[added.from].pop() }
+      return false
+    }
+
+    for rower, raise in raises { @deficits[rower] += raise }
+    @outgoing[arc.from].push(arc)
+  }
+
+  true
+}
+
+fn Agreement.arc_of(edit self, step: Comparison) -> Arc {
+  from = @numbers.get_or_insert(step.rower, @numbers.size)
+  to = @numbers.get_or_insert(step.rival, @numbers.size)
+  @deficits.grow_to(@numbers.size, 0)
+  @outgoing.grow_to(@numbers.size, [])
+  Arc { from, to, excess: loops.excess(step, @tolerance) }
+}
+
+// How much the rival's deficit has to rise to explain the step. It's at most 0 if it already does.
+fn Agreement.shortfall(self, arc: Arc) -> i128 {
+  @deficits[arc.from] + arc.excess - @deficits[arc.to]
+}
+
+// How far deficits have to rise to explain a new step too. A raise can only shrink as it's passed
+// on, so the largest is settled first, as in Dijkstra's algorithm. Returns none if one comes back
+// to the step's own rower, which means that the step closes a loop that disagrees.
+fn Agreement.raises_for(self, arc: Arc) -> Map<Size, i128>? {
+  var raises = Map<Size, i128>(), waiting = Heap<(i128, Size)>()
+  if @shortfall(arc) > 0 { waiting.push((@shortfall(arc), arc.to), is_larger) }
+  while waiting.pop(is_larger) is some((raise, rower)) {
+    if rower == arc.from { return none }
+    if raises.has(rower) { continue }
+
+    raises[rower] = raise
+    for next in @outgoing[rower] {
+      passed_on = raise + @shortfall(next)
+      if passed_on > 0 { waiting.push((passed_on, next.to), is_larger) }
+    }
+  }
+
+  raises
+}
+
+fn is_larger(one: (i128, Size), other: (i128, Size)) -> Bool { one.0 > other.0 }
