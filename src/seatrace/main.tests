@@ -332,6 +332,52 @@ test "a pick says if any candidate's group is in dispute" with scenarios {
   })
 }
 
+const misspelled = """
+  session,race,distance,boat,time,crew
+  Mon,1,1000,Blue,3:40.0,Ann / Bea
+  Mon,1,1000,Red,3:41.2,Cat / Dee
+  Mon,2,1000,Blue,3:41.0,Cat / Bea
+  Mon,2,1000,Red,3:41.0,Ann / Dee
+  Tue,1,1000,Blue,3:46.0,Ann / Bee
+  Tue,1,1000,Red,3:40.0,Cat / Dee
+  Tue,2,1000,Blue,3:41.0,Cat / Bea
+  Tue,2,1000,Red,3:41.0,Ann / Dee
+  """
+
+const two_unused = "2 races are in no comparison, which the report lists."
+
+test "pick and compare say that races were left out" with scenarios {
+  with_tool(() => {
+    expect run_command("pick - 1 Ann Cat", input: misspelled).stdout
+      == "In: Ann\nOut: Cat\n{two_unused}\n"
+    expect run_command("compare - Ann Cat", input: misspelled).stdout
+      .contains("\nGive or take 0.50, so it's clear.\n{two_unused}\n\nShortest chain\n")
+    expect run_command("compare - Ann Dee", input: misspelled).stdout
+      == "No chain of valid comparisons links Ann and Dee.\n{two_unused}\n"
+  })
+}
+
+test "the races that were left out come after a dispute, and only if there are any" with scenarios {
+  mended = misspelled.replace("Bee", "Bea")
+  input = mended + "\nWed,1,1000,Blue,3:40,Eve / Fay\nWed,1,1000,Red,3:41,Gil / Hal"
+  one_unused = "1 race is in no comparison, which the report lists."
+  with_tool(() => {
+    for command in ["pick - 1 Ann Cat", "compare - Ann Cat"] {
+      expect not run_command(command, input: mended).stdout.contains("no comparison")
+    }
+
+    expect run_command("pick - 1 Ann Cat", input: input).stdout == """
+      Undecided: Ann / Cat
+      Next swap: Cat and Ann
+      Some are in a group with contradictions, which the report lists.
+      {one_unused}
+
+      """
+    expect run_command("compare - Ann Cat", input: input).stdout
+      .contains("\nTheir group has contradictions, which the report lists.\n{one_unused}\n\n")
+  })
+}
+
 test "a pick that makes no sense ends with the reason and no answer" with scenarios {
   bad_seats = "the number of seats has to be at least 1, and less than the number of candidates"
   with_tool(() => {
