@@ -1,6 +1,7 @@
 // These tests run the real main on a simulated machine.
 import tasks
 import server/scenarios { CommandResult, run_command, start_command, write_file }
+import ../fixtures { Heats, Rower, race, races_from }
 
 const squad: Str = embed "../../examples/squad.csv"
 const squad_report: Str = embed "../../examples/squad.txt"
@@ -376,6 +377,35 @@ test "the races that were left out come after a dispute, and only if there are a
     expect run_command("compare - Ann Cat", input: input).stdout
       .contains("\nTheir group has contradictions, which the report lists.\n{one_unused}\n\n")
   })
+}
+
+test "every answer's first paragraph ends by counting the races in no comparison" (heats: Heats) {
+  if heats.is_empty() { return }
+
+  results = races_from(heats)
+  analysis = seat_race.analyze(results)
+  used = analysis.standings.comparisons.flat_map(found => [found.before, found.after])
+  expected: List<Text> = match results.count(result => not used.has(result.id)) {
+    0 => []
+    1 => ["1 race is in no comparison, which the report lists."]
+    count => ["{count} races are in no comparison, which the report lists."]
+  }
+
+  for rival in Rower.all[1..] {
+    for answer in [compare(analysis, "ann", rival.name), pick(analysis, 1, ["ann", rival.name])] {
+      lines = answer.cut_text("\n\n").0.lines().map(line => "{line}")
+      expect lines.last_items(expected.size) == expected
+      expect answer.count("no comparison") == expected.size
+    }
+  }
+}
+
+test "the count of races in no comparison has commas" {
+  analysis =
+    seat_race.analyze(List.filled_by(1000, at => race("1", "Ann", 200, "Cat", 201, "{at}")))
+  for answer in [compare(analysis, "Ann", "Cat"), pick(analysis, 1, ["Ann", "Cat"])] {
+    expect answer.ends_with("\n1,000 races are in no comparison, which the report lists.\n")
+  }
 }
 
 test "a pick that makes no sense ends with the reason and no answer" with scenarios {
