@@ -17,7 +17,7 @@ None.
 6. No contradiction is hidden: with or without `--worst`, every loop that disagrees is printed, or
    shares a comparison with one that is. Being counted as not shown isn't enough.
 7. Nothing in my file is dropped silently. A mistake is refused with its line, and a race that
-   gave no comparison is named.
+   gave no comparison is named by `report`, and counted by `compare` and `pick`.
 8. No accepted file has a pace faster than 1:40 or slower than 20:00 per 1000 m, and none is refused
    for a pace within those limits.
 9. No row of my file vanishes, whatever quotes are in it: every line below the header that isn't a
@@ -72,5 +72,6 @@ None.
   the earlier one can be 0.01 slower by `compare`, and that counts as -0.01.
 - `pick` reports a mistake in the file before a wrong name or a SEATS that's out of range.
 - A bad `--worst`, or one on `compare` or `pick`, is reported before the file is read.
-- The number of loops that aren't shown has commas from 1,000 up, as the number of contradictions does.
+- The numbers of contradictions, of loops that aren't shown and of races in no comparison have commas
+  from 1,000 up.
 - An N for `--worst` that's above 2^63 - 1 is refused as out of range.

@@ -18,6 +18,10 @@ and which swap to row next.
 as in [examples/squad.txt](examples/squad.txt). `compare` prints the margin between two rowers, its
 give-or-take and a chain that links them, or says that none does. `pick` [picks a crew](#picking-a-crew).
 
+If any race in the file is in no comparison, whoever rowed in it, `compare` ends its first paragraph
+by saying how many are, and `pick` says so on its last line. One misspelled name can cause that, and
+change the answer, so look at those races in the report.
+
 `report --worst N` prints the N worst of the loops that the report would list, across all groups, worst
 first. A loop is worse if it's out by more for each comparison, before any rounding to the hundredth,
 and equally bad loops keep their usual order. If a loop that disagrees shares no comparison with those
@@ -103,7 +107,7 @@ Candidates may be in different groups, or not ranked. The example above prints:
   the first that you named, and the first who isn't linked to them. Otherwise each of the first SEATS
   candidates in their table is paired with each of the rest, and it's the pair whose give-or-take less
   margin is greatest. A tie goes to the pair whose first rower is earlier in the table, then its second.
-- A last line says so if any candidate's group is in dispute.
+- A line after those says so if any candidate's group is in dispute.
 
 SEATS is a whole number, at least 1 and less than the number of candidates. A bad SEATS, a name that
 isn't in the results or a rower named twice exits with 2.

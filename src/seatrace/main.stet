@@ -49,7 +49,7 @@ fn compare(analysis: Analysis, typed_rower: Str, typed_rival: Str) -> Text {
 fn pick(analysis: Analysis, seats: Int, typed: [Text]) -> Text {
   candidates = typed.map(name => find_rower(analysis, name))
   chosen = analysis.pick(seats, candidates) catch e { fail Failure.bad_request("{e}") }
-  report.crew(chosen)
+  report.crew(analysis, chosen)
 }
 
 fn run(options: Options) {

@@ -26,6 +26,9 @@ const plain = """
   Mon,2,1000,Red,3:59,Ann / Dee
   """
 
+const one_unused = "1 race is in no comparison, which the report lists."
+const two_unused = "2 races are in no comparison, which the report lists."
+
 fn expect_refusal(input: Str, message: Str) {
   for command in ["report -", "compare - Bea Cat", "pick - 1 Bea Cat"] {
     expect run_command(command, input: input)
@@ -218,6 +221,7 @@ test "two rowers are compared if a chain links them" with scenarios {
     expect run_command("compare squad.csv bea DEE").stdout == """
       Bea is 1.00 s per 1000 m slower than Dee, by all the evidence.
       Give or take 0.50, so it's clear.
+      {one_unused}
 
       Shortest chain
         Mon #2 and #3  Bea lost to Dee by 1.00  the gap moved 2 s over 1000 m
@@ -265,10 +269,14 @@ test "rowing a swap again narrows its give-or-take" with scenarios {
 
 test "other rowers aren't compared" with scenarios {
   with_tool(() => {
-    expect run_command("compare squad.csv Ann Dee")
-      == CommandResult { stdout: "No chain of valid comparisons links Ann and Dee.\n" }
-    expect run_command("compare squad.csv Fay Bea")
-      == CommandResult { stdout: "No chain of valid comparisons links Fay and Bea.\n" }
+    expect run_command("compare squad.csv Ann Dee") == CommandResult {
+      stdout: "No chain of valid comparisons links Ann and Dee.\n{one_unused}\n",
+    }
+
+    expect run_command("compare squad.csv Fay Bea") == CommandResult {
+      stdout: "No chain of valid comparisons links Fay and Bea.\n{one_unused}\n",
+    }
+
     expect run_command("compare squad.csv Ann Zoe")
       == CommandResult { exit_code: 2, stderr: "seatrace: nobody called Zoe is in the results\n" }
     expect run_command("compare squad.csv Ann ann")
@@ -322,13 +330,15 @@ test "a pick says if any candidate's group is in dispute" with scenarios {
       "Undecided: Eve / Cat / Ann",
       "Next swap: Ann and Cat",
       warning,
+      one_unused,
     ])
-    expect_pick("squad.csv 1 Bea Dee", ["In: Dee", "Out: Bea"])
+    expect_pick("squad.csv 1 Bea Dee", ["In: Dee", "Out: Bea", one_unused])
     expect_pick("squad.csv 1 Dee Ann Bea", [
       "Undecided: Dee / Ann",
       "Out: Bea",
       "Next swap: Dee and Ann",
       warning,
+      one_unused,
     ])
   })
 }
@@ -345,8 +355,6 @@ const misspelled = """
   Tue,2,1000,Red,3:41.0,Ann / Dee
   """
 
-const two_unused = "2 races are in no comparison, which the report lists."
-
 test "pick and compare say that races were left out" with scenarios {
   with_tool(() => {
     expect run_command("pick - 1 Ann Cat", input: misspelled).stdout
@@ -361,7 +369,6 @@ test "pick and compare say that races were left out" with scenarios {
 test "the races that were left out come after a dispute, and only if there are any" with scenarios {
   mended = misspelled.replace("Bee", "Bea")
   input = mended + "\nWed,1,1000,Blue,3:40,Eve / Fay\nWed,1,1000,Red,3:41,Gil / Hal"
-  one_unused = "1 race is in no comparison, which the report lists."
   with_tool(() => {
     for command in ["pick - 1 Ann Cat", "compare - Ann Cat"] {
       expect not run_command(command, input: mended).stdout.contains("no comparison")
@@ -387,7 +394,7 @@ test "every answer's first paragraph ends by counting the races in no comparison
   used = analysis.standings.comparisons.flat_map(found => [found.before, found.after])
   expected: List<Text> = match results.count(result => not used.has(result.id)) {
     0 => []
-    1 => ["1 race is in no comparison, which the report lists."]
+    1 => [one_unused]
     count => ["{count} races are in no comparison, which the report lists."]
   }
 

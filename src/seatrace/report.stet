@@ -33,6 +33,7 @@ pub fn full(analysis: Analysis, loop_limit: LoopCount? = none) -> Text {
 pub fn head_to_head(analysis: Analysis, rower: Str, rival: Str) -> Text {
   estimate = analysis.estimate(rower, rival)
     else return safe_line("No chain of valid comparisons links {rower} and {rival}.")
+      + unused_line(analysis)
 
   margin = to_hundredths(estimate.margin)
   var text = safe_line(
@@ -49,6 +50,7 @@ pub fn head_to_head(analysis: Analysis, rower: Str, rival: Str) -> Text {
     text.add("Their group has contradictions, which the report lists.\n")
   }
 
+  text.add(unused_line(analysis))
   text + "\n" + section("Shortest chain", estimate.chain.map(step => step_row(step)))
 }
 
@@ -59,7 +61,7 @@ fn give_or_take_line(certainty: Certainty, rower: Str, rival: Str) -> Text {
   "Give or take {give_or_take}, so it's {verdict}.\n"
 }
 
-pub fn crew(pick: Pick) -> Text {
+pub fn crew(analysis: Analysis, pick: Pick) -> Text {
   var text = names_line("In", pick.seated)
   text.add(names_line("Undecided", pick.undecided))
   text.add(names_line("Out", pick.out))
@@ -71,7 +73,13 @@ pub fn crew(pick: Pick) -> Text {
     text.add("Some are in a group with contradictions, which the report lists.\n")
   }
 
-  text
+  text + unused_line(analysis)
+}
+
+// A misspelled name loses its race, whoever was in it, so an answer may lack some of its evidence.
+fn unused_line(analysis: Analysis) -> Text {
+  if analysis.unused.is_empty() { return "" }
+  "{analysis.unused.size.with_noun("race is", "races are")} in no comparison, which the report lists.\n"
 }
 
 fn names_line(label: Str, rowers: [Text]) -> Text {

@@ -110,7 +110,7 @@ test "a name can't send escapes to the terminal" {
   ])
   expect not full(analysis).contains("\u{1b}")
   expect not head_to_head(analysis, evil, "Bea").contains("\u{1b}")
-  expect not crew(analysis.pick(1, [evil, "{evil}x"])).contains("\u{1b}")
+  expect not crew(analysis, analysis.pick(1, [evil, "{evil}x"])).contains("\u{1b}")
 }
 
 test "a loop that only just disagrees isn't shown as within what's allowed" {
@@ -290,7 +290,8 @@ test "a head to head says who is faster, and by the estimate's margin" (
   analysis = seat_race.analyze(races_of(season))
   text = head_to_head(analysis, one.name, other.name)
   estimate = analysis.estimate(one.name, other.name) else {
-    expect text == "No chain of valid comparisons links {one.name} and {other.name}.\n"
+    expect text
+      == "No chain of valid comparisons links {one.name} and {other.name}.\n{unused_line(analysis)}"
     return
   }
 
