@@ -473,6 +473,27 @@ test "a time that no boat could row is refused" with scenarios {
   })
 }
 
+fn monday_ending_with(time: Str) -> Text {
+  misspelled.lines()[..4].join("\n") + "\nMon,2,1000,Red,{time},Ann / Dee"
+}
+
+test "a time with a digit missing is refused" with scenarios {
+  with_tool(() => {
+    for time in ["3:4", "3:4.5", "3:.5", "3:041", "0:3:41"] {
+      expect_refusal(
+        monday_ending_with(time),
+        "line 5: the time should look like 3:21.4 or 201.4, and be above 0 and at most 24 hours",
+      )
+    }
+
+    for time in ["3:41", "03:41.0", "0:03:41", "221", "3:04"] {
+      margin = if time == "3:04" { "19.10" } else { "0.60" }
+      expect run_command("compare - Ann Cat", input: monday_ending_with(time)).stdout
+        .starts_with("Ann is {margin} s per 1000 m faster than Cat")
+    }
+  })
+}
+
 test "an unknown rower is refused" with scenarios {
   with_tool(() => {
     expect_refusal(
