@@ -122,6 +122,26 @@ test "times" {
   expect parse_time(bad) is none
 }
 
+// Some digits, as they're typed and as a number.
+fn digits(count: Int) -> (Text, Int) { ("0123"[..count], [0, 0, 1, 12, 123][count]) }
+
+test "a time is read just when it has two digits after each colon" {
+  (first, lead) = each(("3", 3), ("03", 3), ("003", 3), ("12", 12))
+  counts = List.filled_by(each(0..=2), _ => each(0..=4))
+  (fraction, microseconds) = each(("", 0), (".", 0), (".5", 500_000), (".25", 250_000))
+  var typed = "{first}", whole = lead
+  for count in counts {
+    typed.add(":{digits(count).0}")
+    whole = whole * 60 + digits(count).1
+  }
+
+  if counts.all(count => count == 2) {
+    expect parse_time(typed + fraction) == Seconds.units(whole * 1_000_000 + microseconds)
+  } else {
+    expect parse_time(typed + fraction) is none
+  }
+}
+
 test "paces of 1:40 and 20:00 are accepted, and a microsecond beyond them isn't" {
   expect mistake_in_times(750, "1:15", "15:00") == "none"
   expect mistake_in_times(750, "1:14.999999", "15:00").starts_with("line 2: the time is too fast")
@@ -352,6 +372,20 @@ test "a file is read back as the races that it was written from" (
   races = drawn_races(entries, edit rng)
   rows = written_rows(races, layout, edit rng)
   expect parse(written_file(rows, layout, edit rng)) == races
+}
+
+test "losing a digit between a colon and the point never leaves a time" (
+  drawn: Microseconds,
+  seed: u64,
+) {
+  var rng = random.new(seed)
+  typed = written_time(Seconds.units(drawn), edit rng)
+  colon = typed.find(':') else return
+  for at in colon + 1..typed.find_or_end('.') {
+    if typed[at] == ':' { continue }
+    expect parse_time(typed[..at] + typed[at + 1..]) is none
+    expect parse_time(typed[..at]) is none
+  }
 }
 
 // At the slowest pace, this takes just under the day that a time may last.
