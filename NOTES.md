@@ -45,6 +45,7 @@ None.
   aren't digits.
 - A time is above 0, at most 24 hours, and no finer than a microsecond. Anything else is refused as
   not being a time, whatever its pace would be. A tolerance is 0 to 86,400.
+- A time may end in its point, as `3:41.` does, and its first number may have any count of digits.
 - Any two races of one session may be paired, and races of different sessions never are.
 - Moving seats within a boat is a change in the crew, so such a pair doesn't count.
 - Only distance is scaled, and boat classes aren't, so a file should keep to one class.

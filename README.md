@@ -49,6 +49,8 @@ A file has these limits:
 - **A time's pace is from 1:40 to 20:00 per 1000 m,** at its row's distance, and those two paces are
   allowed. So `3.41` or `3:41:00` for `3:41` is refused, but a wrong time between them is believed.
   Races that a program gives straight to the library may have any pace.
+- **After a colon, minutes and whole seconds have exactly two digits.** So `3:4`, `3:041` and `0:3:41`
+  are refused. But a cut that still leaves a valid time is believed, as when `3:41.8` becomes `3:41`.
 - **Each rower needs a name of their own,** with a letter or a digit of any alphabet. So `?` is
   refused in a seat, but a word such as "visitor" is one rower wherever it's typed.
 - **Names match whatever their case, spacing or apostrophes** (', ‘ or ’). Other near spellings, such
@@ -195,7 +197,8 @@ Only tested:
 - Splitting a line into cells, telling a blank row, reading names, times and distances, and that a
   well-formed file is accepted at any pace within the limits. Drawn races are written in many layouts
   and spellings, and read back.
-- That a ditto mark, a seat with no letter or digit, and a line break in a cell are refused.
+- That a ditto mark, a seat with no letter or digit, a time without two digits after a colon, and a
+  line break in a cell are refused.
 - That the output shows what the analysis and the pick hold, and that the command passes on the file,
   the tolerance, the seats, the names and `--worst`.
 - That the loops which `--worst` adds come worst first, and that each is needed. The printed loops are

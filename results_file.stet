@@ -282,6 +282,9 @@ fn parse_time(text: Str) -> FinishTime? {
     is_last = at == parts.size - 1
     if not part.bytes.all(byte => byte.is_digit() or (is_last and byte == '.')) { return none }
 
+    // Otherwise 3:41 that lost a digit would be read as 3:04.
+    if at > 0 and part.cut('.').0.size != 2 { return none }
+
     value = try Seconds.read(part)
     if value > 86_400 or (at > 0 and value >= 60) { return none }
     total = total * 60 + value

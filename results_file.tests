@@ -111,9 +111,11 @@ test "times" {
     "3:60",
     "3:-1",
     "1.5:00",
+    "0:03.5:00",
     "3.21.4",
     "1:60:00",
     "0:0:3:21",
+    "0:00:03:21",
     "24:00:00.1",
     "0.0000001",
     "9000000000000:00",
@@ -298,10 +300,10 @@ fn drawn_races(entries: [Entry], edit rng: random.Rng) -> List<Race> {
 
 fn written_time(time: Seconds, edit rng: random.Rng) -> Text {
   minutes = time.units / 60_000_000
-  seconds = Seconds.units(time.units % 60_000_000).text()
+  seconds = Seconds.units(time.units % 60_000_000).text().pad_start(9, '0')
   match rng.below(3) {
     0 => time.text().without_trailing_zeros()
-    1 => "{minutes}:{seconds.pad_start(9, '0')}"
+    1 => "{minutes}:{seconds}"
     else => "{minutes / 60}:{(minutes % 60).zero_pad(2)}:{seconds}"
   }
 }
