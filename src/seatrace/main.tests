@@ -503,6 +503,46 @@ test "an unknown rower is refused" with scenarios {
   })
 }
 
+const dittoed = """
+  session,race,distance,boat,time,crew
+  Mon,1,1000,Blue,3:40,Ann / Bea
+  Mon,1,1000,Red,3:42,Cat / Dee
+  »,2,1000,Blue,3:40,Ann / Dee
+  »,2,1000,Red,3:42,Cat / Bea
+  Tue,3,1000,Blue,3:40,Eve / Dee
+  Tue,3,1000,Red,3:42,Ann / Bea
+  »,4,1000,Blue,3:46,Cat / Dee
+  »,4,1000,Red,3:42,Ann / Bea
+  """
+
+test "a quotation mark of any language isn't a session" with scenarios {
+  with_tool(() => {
+    for mark in "»«‹›‚‛\u{201f}\u{ff02}「\u{301e}".chars {
+      expect_refusal(
+        dittoed.replace("»", "{mark}"),
+        "line 4: the session has a ditto mark, so write it out",
+      )
+    }
+  })
+}
+
+test "a session needs a letter or a digit" with scenarios {
+  written_out = dittoed.replace("»,2", "Mon,2").replace("»,4", "Tue,4")
+  with_tool(() => {
+    for mark in ["-//-", "^", "-"] {
+      expect_refusal(
+        dittoed.replace("»", mark),
+        "line 4: the session has no letter or digit, and each session needs a name of its own",
+      )
+    }
+
+    for input in [written_out, written_out.replace("Mon", "«Mon»").replace("Blue", "?")] {
+      expect run_command("pick - 1 Ann Cat", input: input)
+        == CommandResult { stdout: "Undecided: Ann / Cat\nNext swap: Ann and Cat\n{two_unused}\n" }
+    }
+  })
+}
+
 test "one letter or digit makes a rower's name, and a boat's needs none" with scenarios {
   with_tool(() => {
     (name, typed) = each(("Ann", "Ann?"), ("Ann", "7"), ("Ann", "李"), ("Blue", "?"))
