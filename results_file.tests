@@ -506,11 +506,32 @@ test "a ditto mark is never taken for a name, a distance or a time" (
   expect parse(written_file(rows, layout, edit rng)) fails Mistake { .. }
 }
 
+// Unicode's quotation marks, and then the double prime and the ditto mark itself.
+const every_ditto =
+  "\"'«»‘’‚‛“”„\u{201f}‹›⹂「」『』\u{301d}\u{301e}\u{301f}﹁﹂﹃﹄\u{ff02}＇｢｣" + "\u{2033}\u{3003}"
+
+test "every quotation mark is refused as a ditto mark, in every column" {
+  column = each(Column.all)
+  mark = each(every_ditto.char_list())
+  var cells: List<Text> = ["Mon", "1", "1000", "Red", "201", "Bea"]
+  cells[Int(column)] = each("{mark}", " {mark} {mark}", "Kit / {mark}")
+  var row = ""
+  csv.add_exact_row(edit row, cells, ',', :lf)
+  expect mistake_in_row(row) == "line 3: the {column.name} has a ditto mark, so write it out"
+}
+
+test "no other character is a ditto mark" {
+  for code in 0..=0x10ffff {
+    char = Char.of(u32(code)) else continue
+    if is_ditto("{char}") { expect every_ditto.chars.has(char) }
+  }
+}
+
 // Punctuation, symbols, a lone accent, and two fillers that Unicode calls letters but nobody sees.
 const marks = "?-_.*#(…—？؟×🚣\u{301}\u{3164}\u{115f}"
 const letters_and_digits = "aZßЖΩبשक李あ한07٣७７"
 
-test "a seat needs a letter or a digit of some alphabet, and no other name does" (
+test "a seat or a session needs a letter or a digit of some alphabet, and no other name does" (
   entries: [Entry; 1],
   layout: Layout,
   seed: u64,
@@ -537,6 +558,8 @@ test "a seat needs a letter or a digit of some alphabet, and no other name does"
   found = mistake_in(written_file(rows, layout, edit rng))
   if column == :crew and not is_named {
     expect found.ends_with("each rower needs a name of their own")
+  } else if column == :session and not is_named {
+    expect found.ends_with("each session needs a name of its own")
   } else {
     expect found == "none"
   }
