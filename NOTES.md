@@ -34,15 +34,17 @@ None.
 
 - Columns may come in any order, others are ignored, and semicolons, tabs or bars may separate them.
   The header decides which, and names each of the six once. No cell of the six may be blank, though
-  a whole row may. A ditto mark, which is a cell or a seat of just quotation marks, is refused.
+  a whole row may.
+- Unicode's quotation marks are the characters with its Quotation_Mark property. Look-alikes such as ❝
+  and 《 aren't ditto marks, so they can name a race or a boat, though not a session or a rower.
 - A line ends with LF or CR LF. A lone CR is refused, and inside quotes it counts as a line break. A
   row is refused for a line break even if it's otherwise blank.
 - A race is known by its session and its name, and has exactly two rows, anywhere in the file.
 - In a file and on the command line, names match whatever their case, their invisible characters, the
   spaces around their words and whether an apostrophe is ', ‘ or ’, and keep their first spelling. A
   cell or a seat with nothing visible is blank. The library's `Race` takes names exactly as they are.
-- The letter or digit that a seat needs has to be visible. Other signs for numbers, such as ② or ½,
-  aren't digits.
+- The letter or digit that a seat or a session needs has to be visible. Other signs for numbers, such
+  as ② or ½, aren't digits.
 - A time is above 0, at most 24 hours, and no finer than a microsecond. Anything else is refused as
   not being a time, whatever its pace would be. A tolerance is 0 to 86,400.
 - A time may end in its point, as `3:41.` does, and its first number may have any count of digits.

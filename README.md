@@ -53,6 +53,11 @@ A file has these limits:
   are refused. But a cut that still leaves a valid time is believed, as when `3:41.8` becomes `3:41`.
 - **Each rower needs a name of their own,** with a letter or a digit of any alphabet. So `?` is
   refused in a seat, but a word such as "visitor" is one rower wherever it's typed.
+- **Each session needs a name of its own,** with a letter or a digit too, so `^` and `-//-` are
+  refused. But a word such as "same" is taken as a session's name, and races from different days that
+  have it can be paired. Races and boats need no letter or digit.
+- **A ditto mark is refused** in any of the six columns. That's a cell or a seat of just ″, 〃 or what
+  Unicode counts as quotation marks, such as " and ».
 - **Names match whatever their case, spacing or apostrophes** (', ‘ or ’). Other near spellings, such
   as Işık and IŞIK, or Zoe and Zoë, are different rowers.
 - **Each row is one line.** A cell may be quoted, but one with a line break is refused, in any column
@@ -197,8 +202,8 @@ Only tested:
 - Splitting a line into cells, telling a blank row, reading names, times and distances, and that a
   well-formed file is accepted at any pace within the limits. Drawn races are written in many layouts
   and spellings, and read back.
-- That a ditto mark, a seat with no letter or digit, a time without two digits after a colon, and a
-  line break in a cell are refused.
+- That a ditto mark, a seat or a session with no letter or digit, a time without two digits after a
+  colon, and a line break in a cell are refused.
 - That the output shows what the analysis and the pick hold, and that the command passes on the file,
   the tolerance, the seats, the names and `--worst`.
 - That the loops which `--worst` adds come worst first, and that each is needed. The printed loops are

@@ -178,6 +178,14 @@ fn read_row(header: Header, typed: Line, edit spellings: Spellings) -> Row {
     name: spellings.of(:race, header.cell(typed, :race)),
   }
 
+  // Every ^ or -//- would be the same session, and would pair races from different days.
+  if not has_letter_or_digit(id.session) {
+    fail Mistake {
+      line,
+      message: "the session has no letter or digit, and each session needs a name of its own",
+    }
+  }
+
   distance = parse_distance(header.cell(typed, :distance))
     else fail Mistake { line, message: "the distance should be whole meters, such as 1000" }
   name = spellings.of(:boat, header.cell(typed, :boat))
@@ -225,11 +233,19 @@ fn Header.cell(self, line: Line, column: Column) -> Str {
   text
 }
 
-const ditto_marks = "\"'“”„‘’\u{2033}\u{3003}"
+// The first and last code point of each range.
+const quotation_marks: List<Int> =
+  unicode.property_ranges("Quotation_Mark") else panic("Unicode has this property")
+
+// The double prime and the ditto mark itself aren't among Unicode's quotation marks.
+fn is_ditto_mark(char: Char) -> Bool {
+  char is '\u{2033}' | '\u{3003}'
+    or quotation_marks.chunks(2).any(range => range[0] <= Int(char) <= range[1])
+}
 
 // As a name, every ditto mark would be the same session, boat or rower, whichever it stood for.
 fn is_ditto(typed: Str) -> Bool {
-  not looks_blank(typed) and typed.chars.all(char => is_unseen(char) or ditto_marks.chars.has(char))
+  not looks_blank(typed) and typed.chars.all(char => is_unseen(char) or is_ditto_mark(char))
 }
 
 // The first spelling of each name, so that "ann  lee" later in the file is still Ann Lee.
