@@ -267,6 +267,45 @@ test "rowing a swap again narrows its give-or-take" with scenarios {
   })
 }
 
+const halfway = """
+  session,race,distance,boat,time,crew
+  Mon,1,1600,Blue,320,Cat
+  Mon,1,1600,Red,322.54,Eve
+  Mon,2,1600,Blue,320,Eve
+  Mon,2,1600,Red,320,Cat
+  Tue,1,1600,Blue,320,Cat
+  Tue,1,1600,Red,322.57,Eve
+  Tue,2,1600,Blue,320,Eve
+  Tue,2,1600,Red,320,Cat
+  Wed,1,1000,Blue,200,Eve
+  Wed,1,1000,Red,201.01,Gil
+  Wed,2,1000,Blue,200,Gil
+  Wed,2,1000,Red,200,Eve
+  Thu,1,1500,Blue,300,Eve
+  Thu,1,1500,Red,302.2,Ann
+  Thu,2,1500,Blue,300,Ann
+  Thu,2,1500,Red,300,Eve
+  """
+
+test "a margin between two hundredths rounds to the even one, beside other races" with scenarios {
+  with_tool(() => {
+    for (time, margin, verdict) in [
+      ("201.01", "0.50", "too close to call"),
+      ("201.03", "0.52", "clear"),
+      ("201.05", "0.52", "clear"),
+    ] {
+      expect run_command("compare - Eve Gil", input: halfway.replace("201.01", time)).stdout
+        .starts_with("""
+          Eve is {margin} s per 1000 m faster than Gil, by all the evidence.
+          Give or take 0.50, so it's {verdict}.
+          """)
+    }
+
+    expect run_command("pick - 1 Eve Gil", input: halfway).stdout
+      == "Undecided: Eve / Gil\nNext swap: Eve and Gil\n"
+  })
+}
+
 test "other rowers aren't compared" with scenarios {
   with_tool(() => {
     expect run_command("compare squad.csv Ann Dee") == CommandResult {
