@@ -118,3 +118,58 @@ test "a time behind the fastest rower is only rounded once" {
   standings = rank([beats("Bea", "Ann", 0.000001, 2000), beats("Bea", "Cat", 0.005)])
   expect standings.margin("Bea", "Cat") == 0.005
 }
+
+fn stranger(name: Str, joint: Rower) -> Text {
+  if name == joint.name { name } else { name.upper_ascii() }
+}
+
+// The other rowers meet the first six only at `joint`, so their races say nothing about those six.
+test "races that have no bearing on a margin don't move it by a microsecond" (
+  outcomes: List<Outcome>,
+  others: List<Outcome>,
+  joint: Rower,
+) {
+  evidence = comparisons_of(outcomes)
+  unrelated = comparisons_of(others).map(found => {
+    Comparison { ..found, rower: stranger(found.rower, joint), rival: stranger(found.rival, joint) }
+  })
+
+  alone = rank(evidence)
+  together = rank(unrelated + evidence)
+  for one in Rower.all {
+    for other in Rower.all {
+      margin = alone.margin(one.name, other.name) else continue
+      expect together.margin(one.name, other.name) == margin
+    }
+  }
+}
+
+// Over 6000 m, a margin is a whole number of sixths of a microsecond. The repeats of each link
+// disagree widely, and the names are in no order, which is hard on floats.
+test "a margin is the nearest microsecond to the exact one, along a chain of any steps" (
+  seed: u64,
+) {
+  var rng = random.new(seed), rowers = List.filled_by(61, at => "r{at}")
+  rng.shuffle(edit rowers)
+  largest = each(1_000_000, 1_000_000_000, 10_000_000_000_000)
+  var evidence = List<Comparison>(), sixths = List.filled(1, 0)
+  for at in 1..rowers.size {
+    lead = rng.below(largest)
+    sixths.push(sixths[at - 1] + lead)
+    for _ in 0..=rng.below(3) {
+      error = rng.below(largest)
+      for found in [lead + error, lead - error] {
+        evidence.push(beats(rowers[at - 1], rowers[at], Seconds.units(found), 6000))
+      }
+    }
+  }
+
+  standings = rank(evidence)
+  for behind in 1..rowers.size {
+    for ahead in 0..behind {
+      nearest = Seconds.units((sixths[behind] - sixths[ahead] + 3) / 6)
+      expect standings.margin(rowers[ahead], rowers[behind]) == nearest
+      expect standings.margin(rowers[behind], rowers[ahead]) == -nearest
+    }
+  }
+}
