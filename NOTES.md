@@ -29,6 +29,8 @@ None.
     more for each comparison, and loops that are equally bad keep the order that they have without it.
 13. The loops printed and those counted as not shown add up to the number of contradictions.
 14. `--worst` changes nothing outside the list of loops.
+15. A margin that's exactly between two hundredths rounds to the even one, whatever other races are
+    in the file.
 
 ## Other rules
 
@@ -50,7 +52,6 @@ None.
 - A time may end in its point, as `3:41.` does, and its first number may have any count of digits.
 - Any two races of one session may be paired, and races of different sessions never are.
 - Moving seats within a boat is a change in the crew, so such a pair doesn't count.
-- Only distance is scaled, and boat classes aren't, so a file should keep to one class.
 - A cox who's listed counts as one of the crew. The two crews of a race may differ in size.
 - Only consecutive races of a session, in the file's order, are listed as a pair that doesn't count.
 - The tolerance is for each comparison, and not for a whole loop. So at the default, three rowers who
@@ -64,11 +65,12 @@ None.
   could be left out, though another choice might take fewer.
 - What a loop is out by is shown to the hundredth, or in full if it would then look allowed.
 - Rowers whose times behind round to the same hundredth share a place, and are listed by name.
-- `compare` rounds the exact margin, and the table rounds each time behind. So they can differ by
+- `compare` rounds the margin itself, and the table rounds each time behind. So they can differ by
   0.01, and rowers who are 0.504 and 0.506 behind are level by `compare`, but have different places.
 - Groups are numbered by the name in each that sorts first, which says nothing about speed.
-- A margin or a give-or-take that's exactly between two hundredths rounds to the even one. Whether a
-  margin is clear goes by the two numbers that `compare` prints, and not by the table.
+- A fitted margin that's exactly between two microseconds rounds away from 0.
+- A give-or-take that's exactly between two hundredths rounds to the even one, as a margin does.
+  Whether a margin is clear goes by the two numbers that `compare` prints, and not by the table.
 - The tolerance that a group needs has no upper limit, though the one that I set does.
 - The next swap follows its rule even if one of the two is already in or out.
 - For the next swap, a pair's margin can be negative. Rowers who share a place are listed by name, so

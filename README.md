@@ -44,6 +44,9 @@ The results file is CSV in UTF-8, or `-` for standard input. It has a row for ea
 
 Distances are in meters, and a time is `3:41.0` or `221.0`. **List each crew in seat order.**
 
+**Keep each file to one class of boat.** Margins are scaled for distance but not for class, and one
+rower counts for far more in a pair than in an eight. A file that mixes them gets no warning.
+
 A file has these limits:
 
 - **A time's pace is from 1:40 to 20:00 per 1000 m,** at its row's distance, and those two paces are
@@ -71,6 +74,9 @@ A file has these limits:
   1000 m. Above, Blue goes from 2 s ahead to 2 s behind, so Ann is 2 s faster than Cat.
 - **Repeated and conflicting evidence** is combined by least squares, and every comparison counts
   once. Nothing is thrown out: a group with contradictions is still ranked, and marked as in dispute.
+- **A margin isn't exact beyond the microsecond.** The fitted margin is rounded to the nearest one, and
+  then to the hundredth, where a half goes to the even one. So 0.505 is 0.50, whatever other races are
+  in the file, and so is 0.5050004.
 - **The tolerance** is how far one comparison may be off, 0.5 s per 1000 m unless you set it. Around
   a loop the margins should add up to 0, and it disagrees if they miss by more than the tolerance
   times the number of its comparisons.
@@ -148,8 +154,8 @@ Proved, for every call that returns:
 - Every compared rower is ranked once, and nobody else is. Two ranked rowers share a table, and have
   a margin between them, if and only if a chain of comparisons links them.
 - A table is in order of time behind, to the hundredth, and that time is counted from its fastest
-  rower. The margin between two rowers is the difference of their times in it, before any of the
-  three is rounded to the hundredth.
+  rower. The margin between two rowers is the difference of their times in it, taken before those
+  are rounded, and then rounded to the microsecond. So it's within a microsecond of the table's.
 - Reported loops, and an estimate's chain, are made of the comparisons that were ranked. A loop's
   `races` are just those of its comparisons, each once.
 - Every loop that disagrees is in the full report, or shares a comparison with one that is. So the
@@ -173,9 +179,8 @@ Proved, for every call that returns:
   within them.
 
 **Who is clearly faster, and so who is picked, rests on two numbers that aren't proved.** The size of
-a give-or-take is only tested. The check on margins allows for rounding, so a margin that's
-exactly between two hundredths can round the wrong way, and make a close call clear.
-[REVIEWS.md](REVIEWS.md) has a file where it does.
+a give-or-take is only tested. The check on margins allows for rounding, so it's only tested that a
+margin is right to the microsecond.
 
 Checked on every call, so that a fault would stop the program and not give a wrong answer:
 
@@ -192,6 +197,8 @@ Only tested:
 
 - That those checks pass, and that results which all agree give back the true differences. The drawn
   tests use several distances, including some whose margins have to be rounded.
+- That a margin is the nearest microsecond to the exact one, and that races which have no bearing on
+  it don't move it.
 - That the search for loops finishes, and names every comparison of a disagreeing loop of up to
   four. It's compared with a search of every loop on small squads.
 - The size of a give-or-take, which is compared with moving each race's gap and ranking again, and
@@ -204,8 +211,8 @@ Only tested:
   and spellings, and read back.
 - That a ditto mark, a seat or a session with no letter or digit, a time without two digits after a
   colon, and a line break in a cell are refused.
-- That the output shows what the analysis and the pick hold, and that the command passes on the file,
-  the tolerance, the seats, the names and `--worst`.
+- That the output shows what the analysis and the pick hold, with the count of races in no comparison,
+  and that the command passes on the file, the tolerance, the seats, the names and `--worst`.
 - That the loops which `--worst` adds come worst first, and that each is needed. The printed loops are
   compared with a search of every loop on small squads.
 - That `--worst` changes nothing outside the list of loops, and that a bad use of it is refused.

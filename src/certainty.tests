@@ -48,6 +48,19 @@ test "an exact half rounds as a margin does, whatever the errors of floats" {
   expect certainty_of(repeats, half * 7).give_or_take("Ann", "Bea") == to_hundredths(half)
 }
 
+test "a margin of exactly a half isn't made clear by the times of other rowers" {
+  evidence = [
+    beats("Cat", "Eve", 1.27, 1600),
+    beats("Cat", "Eve", 1.285, 1600),
+    beats("Eve", "Gil", 0.505),
+    beats("Eve", "Ann", Seconds.units(each(0..100) * 100_000), 1500),
+  ]
+
+  found = certainty_of(evidence)
+  expect found.standings.margin("Eve", "Gil") == 0.505
+  expect not found.is_clearly_faster("Eve", "Gil")
+}
+
 test "a give-or-take that's just short of a half rounds down" {
   chain = [beats("Ann", "Bea", 1), beats("Bea", "Cat", 1)]
   expect certainty_of(chain, 0.081317).give_or_take("Ann", "Cat") == 0.11  // It's 0.1149996.

@@ -2,33 +2,57 @@
 import ./races { Seconds }
 import ./swaps { Comparison }
 
-// Returns how many seconds per 1000 m each rower is faster than the first one. The rowers have to
-// be one whole linked group. Comparisons from other groups are passed over.
-pub fn speeds(rowers: [Text], comparisons: [Comparison]) -> List<Seconds> {
+// Speeds are far finer than a microsecond, so that a margin is only rounded once it's been taken.
+pub type Attoseconds = i128
+
+const microsecond: Attoseconds = 1_000_000_000_000
+const picosecond: Attoseconds = 1_000_000
+
+// Returns how much faster each rower is than the first one, over 1000 m. The rowers have to be one
+// whole linked group. Comparisons from other groups are passed over.
+pub fn speeds(rowers: [Text], comparisons: [Comparison]) -> List<Attoseconds> {
   claim result.size == rowers.size
 
   links = links_of(rowers, comparisons)
-  var totals = List.filled(rowers.size, 0.0)
-  for link in links {
-    margin = float_margin(comparisons[link.position])
-    totals[link.rower] += margin
-    totals[link.rival] -= margin
+  equations = Equations(rowers.size, links)
+  var found = List<Attoseconds>.filled(rowers.size, 0)
+
+  // The floats' errors grow with every margin in the group. So what the speeds leave unexplained is
+  // worked out in whole numbers, and solved for again in a finer unit.
+  for unit in [microsecond, picosecond, 1] {
+    var totals = List<Attoseconds>.filled(rowers.size, 0)
+    for Link { position, rower, rival } in links {
+      unexplained = fine_margin(comparisons[position]) - (found[rower] - found[rival])
+      totals[rower] += unexplained
+      totals[rival] -= unexplained
+    }
+
+    for at, correction in equations.solve(totals.map(total => F64(total) / F64(unit))) {
+      found[at] += unit
+        * (correction.round().to_int() else panic("a linked group has one best fit"))
+    }
   }
 
-  // Standings show the time behind the fastest rower, so that's what is rounded.
-  solved = Equations(rowers.size, links).solve(totals)
-  fastest = solved.max() else return []
-  behind = solved.map(speed => {
-    Seconds.units((fastest - speed).round().to_int() else panic("a linked group has one best fit"))
-  })
-
-  behind.map(own => behind[0] - own)
+  found
 }
 
-// In microseconds. `Comparison.margin` rounds down, and those errors would add up along a chain,
+// `Comparison.margin` rounds down to the microsecond, and those errors would add up along a chain,
 // so that two rowers who are level could get different places.
-fn float_margin(comparison: Comparison) -> F64 {
-  F64(comparison.swing.units) * 500.0 / F64(comparison.distance)
+fn fine_margin(comparison: Comparison) -> Attoseconds {
+  microsecond * comparison.swing.units * 500 / comparison.distance
+}
+
+// Whether this is the nearest microsecond to so many attoseconds, give or take a picosecond.
+pub spec fn is_nearest(seconds: Seconds, attoseconds: Int) -> Bool {
+  (seconds.units * 1_000_000_000_000 - attoseconds).abs() <= 500_001_000_000
+}
+
+// Rounds a difference of speeds to the nearest microsecond, and a half away from 0. A fit can be a
+// few attoseconds out, so anything within a picosecond of a half counts as one.
+pub fn to_seconds(lead: Attoseconds) -> Seconds {
+  claim is_nearest(result, lead)
+
+  Seconds.units(Int(lead.sign() * ((lead.abs() + microsecond / 2 + picosecond) / microsecond)))
 }
 
 // One of a group's comparisons, as its position in their list and those of its rowers in theirs.

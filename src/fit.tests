@@ -3,19 +3,23 @@ import ./fixtures {
 }
 import ./groups
 
+fn rounded_speeds(rowers: [Text], comparisons: [Comparison]) -> List<Seconds> {
+  speeds(rowers, comparisons).map(speed => to_seconds(speed))
+}
+
 test "margins add up along a chain" {
-  found = speeds(["Ann", "Bea", "Cat"], [beats("Ann", "Bea", 1), beats("Cat", "Bea", -2.5)])
+  found = rounded_speeds(["Ann", "Bea", "Cat"], [beats("Ann", "Bea", 1), beats("Cat", "Bea", -2.5)])
   expect found[0] == 0 and found[1] == -1 and found[2] == -3.5
 }
 
 test "repeated comparisons are averaged" {
   evidence = [beats("Ann", "Bea", 1), beats("Ann", "Bea", 2), beats("Bea", "Ann", -6)]
-  expect speeds(["Ann", "Bea"], evidence)[1] == -3
+  expect rounded_speeds(["Ann", "Bea"], evidence)[1] == -3
 }
 
 test "a loop's disagreement is shared evenly" {
   evidence = [beats("Ann", "Bea", 1), beats("Bea", "Cat", 1), beats("Ann", "Cat", 5)]
-  found = speeds(["Ann", "Bea", "Cat"], evidence)
+  found = rounded_speeds(["Ann", "Bea", "Cat"], evidence)
   expect found[1] == -2 and found[2] == -4
 }
 
@@ -32,7 +36,7 @@ test "results that agree give back the true speeds" (
     )
 
   for rowers in groups.linked_groups(evidence) {
-    expect speeds(rowers, evidence)
+    expect rounded_speeds(rowers, evidence)
       == rowers.map(rower => true_speed[rower] - true_speed[rowers[0]])
   }
 }
@@ -50,7 +54,7 @@ fn squared_error(rowers: [Text], found: [Seconds], evidence: [Comparison]) -> i1
 test "no nudge to one rower's speed fits the evidence better" (outcomes: List<Outcome>) {
   evidence = comparisons_of(outcomes)
   for rowers in groups.linked_groups(evidence) {
-    found = speeds(rowers, evidence)
+    found = rounded_speeds(rowers, evidence)
     for at in 0..rowers.size {
       for microseconds in [-3, 3] {
         var nudged = copy found
@@ -64,7 +68,7 @@ test "no nudge to one rower's speed fits the evidence better" (outcomes: List<Ou
 test "a long chain loses no precision" {
   rowers = List.filled_by(300, at => "r{at}")
   evidence = List.filled_by(299, at => beats(rowers[at + 1], rowers[at], 1.000001))
-  expect speeds(rowers, evidence)[299] == 299.000299
+  expect rounded_speeds(rowers, evidence)[299] == 299.000299
 }
 
 test "one set of equations is solved for different totals" {

@@ -1,5 +1,5 @@
 // Ranks each linked group of rowers on its own.
-import ./fit
+import ./fit { Attoseconds }
 import ./groups { is_compared, is_linked }
 import ./races { Seconds, to_hundredths }
 import ./swaps { Comparison }
@@ -32,7 +32,38 @@ pub fn Group.place(self, standing: Standing) -> Int {
   1 + @standings.count(other => to_hundredths(other.behind) < to_hundredths(standing.behind))
 }
 
-pub type Standings { pub readonly comparisons: List<Comparison>, pub readonly groups: List<Group> }
+// How fast each rower is before any rounding. Only differences within a group mean anything.
+type Speeds { by_rower: Map<Text, Attoseconds> = Map() }
+
+Speeds is Equal
+
+// Whether this is how far `rower` is faster than `rival`, rounded just once.
+spec fn Speeds.is_lead(self, lead: Seconds, rower: Str, rival: Str) -> Bool {
+  @by_rower.get(rower) is some(own)
+    and @by_rower.get(rival) is some(other)
+    and fit.is_nearest(lead, own - other)
+}
+
+fn Speeds.lead(self, rower: Str, rival: Str) -> Seconds {
+  claim @is_lead(result, rower, rival)
+
+  fit.to_seconds(@by_rower[rower] - @by_rower[rival])
+}
+
+// Whether each time behind is the lead that one and the same rower has.
+spec fn Group.shows(self, speeds: Speeds) -> Bool {
+  any leader in @standings {
+    every standing in @standings {
+      speeds.is_lead(standing.behind, leader.rower, standing.rower)
+    }
+  }
+}
+
+pub type Standings {
+  pub readonly comparisons: List<Comparison>,
+  pub readonly groups: List<Group>,
+  speeds: Speeds,
+}
   // Two rowers share a table exactly when a chain of comparisons links them.
   claim every i in 0..@groups.size, j in 0..@groups.size {
     every one in @groups[i].standings, other in @groups[j].standings {
@@ -46,15 +77,23 @@ pub type Standings { pub readonly comparisons: List<Comparison>, pub readonly gr
   }
 
   claim every comparison in @comparisons { @has(comparison.rower) and @has(comparison.rival) }
-  claim every group in @groups { group.is_in_order() }
+  claim every group in @groups { group.is_in_order() and group.shows(@speeds) }
   claim is_best_fit(@groups, @comparisons)  // This one is checked on every call of `rank`.
+
+pub Standings is Equal
 
 pub fn rank(take comparisons: List<Comparison>) -> Standings {
   claim result.comparisons == old comparisons
 
-  ranked = groups.linked_groups(comparisons).map(rowers => rank_group(rowers, comparisons))
+  linked = groups.linked_groups(comparisons)
+  var speeds = Speeds {}
+  for rowers in linked {
+    for at, speed in fit.speeds(rowers, comparisons) { speeds.by_rower[rowers[at]] = speed }
+  }
+
+  ranked = linked.map(rowers => rank_group(rowers, speeds))
   if not is_best_fit(ranked, comparisons) { panic("least squares finds the best fit") }
-  Standings { comparisons, groups: ranked }
+  Standings { comparisons, groups: ranked, speeds }
 }
 
 // The fit uses floats, so its answer is checked in whole numbers. In the best fit, and no other,
@@ -80,18 +119,14 @@ fn is_best_fit(tables: [Group], comparisons: [Comparison]) -> Bool {
   errors.all((_, own) => own.sum().abs() <= slack * own.size)
 }
 
-fn rank_group(rowers: [Text], comparisons: [Comparison]) -> Group {
+fn rank_group(rowers: [Text], speeds: Speeds) -> Group {
   proved require rowers.all_distinct(rower => rower)
-  claim result.is_in_order()
+  claim result.is_in_order() and result.shows(speeds)
   claim every standing in result.standings { rowers.has(standing.rower) }
   claim every rower in rowers { result.has(rower) }
 
-  speeds = fit.speeds(rowers, comparisons)
-  fastest = speeds.max() else panic("a group has rowers")
-  var standings = List.filled_by(rowers.size, at => {
-    Standing { rower: rowers[at], behind: fastest - speeds[at] }
-  })
-
+  fastest = rowers.max_by(rower => speeds.by_rower[rower]) else panic("a group has rowers")
+  var standings = rowers.map(rower => Standing { rower, behind: speeds.lead(fastest, rower) })
   standings.sort_by(standing => (to_hundredths(standing.behind), standing.rower[..]))
   Group { standings }
 }
@@ -104,17 +139,18 @@ pub fn Standings.margin(self, rower: Str, rival: Str) -> Seconds? {
   claim (result is not none)
     == (@has(rower) and @has(rival) and is_linked(@comparisons, rower, rival))
 
-  // It's the difference that their table shows.
+  // It's the difference of their times in the table, taken before those were rounded.
+  claim if result is some(margin) { @speeds.is_lead(margin, rower, rival) }
   claim every group in @groups {
     every one in group.standings, other in group.standings {
       if one.rower == rower and other.rower == rival {
-        result is some(margin) and margin.units == other.behind.units - one.behind.units
+        result is some(margin)
+          and (margin.units - (other.behind.units - one.behind.units)).abs() <= 1
       }
     }
   }
 
   group = try @groups.first_where(group => group.has(rower))
-  one = try group.standings.first_where(standing => standing.rower == rower)
-  other = try group.standings.first_where(standing => standing.rower == rival)
-  other.behind - one.behind
+  if not group.has(rival) { return none }
+  @speeds.lead(rower, rival)
 }

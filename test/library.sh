@@ -30,8 +30,9 @@ fn main() {
   give_or_take = analysis.certainty().give_or_take("Ann", "Cat") else panic("they're linked")
   needed = analysis.needed_tolerance(analysis.standings.groups[0])
   Console.print("{give_or_take} {needed} {analysis.pick(1, ["Cat", "Ann"]).seated.join(" ")}")
+  Console.print("{analysis == seat_race.analyze(results_file.parse(results))}")
 }
 STET
 
 stet run src/main.stet > out
-printf 'Ann 0.000000\nCat 2.000000\n0.50 0.000000 Ann\n' | diff - out
+printf 'Ann 0.000000\nCat 2.000000\n0.50 0.000000 Ann\ntrue\n' | diff - out
