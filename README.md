@@ -26,9 +26,9 @@ change the answer, so look at those races in the report.
 first. A loop is worse if it's out by more for each comparison, before any rounding to the hundredth,
 and equally bad loops keep their usual order. If a loop that disagrees shares no comparison with those
 N, more of the report's loops are added, until every such loop shares one with a loop that's printed.
-They come next, worst first, under "Also shown, so that no contradiction is hidden:". A last line says
-how many aren't shown. The rest of the report still goes by all the loops. N is a whole number, at
-least 1. Any other N, or the option on `compare` or `pick`, exits with 2.
+They come next, worst first, under "Also shown, so that no contradiction is hidden:". If any are still
+left out, a line says how many. The rest of the report still goes by all the loops. N is a whole
+number, at least 1. Any other N, or the option on `compare` or `pick`, exits with 2.
 
 The exit code is 0 for an answer (even one with contradictions), 1 for a mistake in the file, 2 for a
 bad command line or a file that can't be read, and 3 if the output couldn't be written. If its reader
@@ -155,7 +155,8 @@ Proved, for every call that returns:
   a margin between them, if and only if a chain of comparisons links them.
 - A table is in order of time behind, to the hundredth, and that time is counted from its fastest
   rower. The margin between two rowers is the difference of their times in it, taken before those
-  are rounded, and then rounded to the microsecond. So it's within a microsecond of the table's.
+  are rounded, and then rounded to the microsecond. So it's within a microsecond of the difference
+  of the rounded times.
 - Reported loops, and an estimate's chain, are made of the comparisons that were ranked. A loop's
   `races` are just those of its comparisons, each once.
 - Every loop that disagrees is in the full report, or shares a comparison with one that is. So the
@@ -163,7 +164,8 @@ Proved, for every call that returns:
 - A group, and an estimate within it, is in dispute exactly when one of its loops disagrees.
 - `--worst N` chooses the N worst of the reported loops, or all if there are no more, worst first and
   with ties in their usual order. Any that it adds are reported loops too, and the numbers chosen,
-  added and left out add up to the reported loops. Rounding to the microsecond can break a tie, over a distance such as 1500 m.
+  added and left out add up to the reported loops. Rounding to the microsecond can break a tie, over
+  a distance such as 1500 m.
 - Two ranked rowers have a give-or-take if and only if a chain links them. One is clearly faster
   exactly when their rounded margin is more than it, and so never without a chain or a lead.
 - `pick` refuses exactly a bad number of seats, a name that isn't in the results and a rower named
