@@ -8,6 +8,14 @@ test "the shortest chain is found, and told from the first rower's side" {
   expect chain == [short_way[0].flipped(), short_way[1]]
 }
 
+test "the choice between two equally short chains goes by name, and not by which was rowed first" {
+  by_zoe = [beats("Ann", "Zoe", 1), beats("Zoe", "Dee", 1)]
+  by_bea = [beats("Ann", "Bea", 1), beats("Bea", "Dee", 1)]
+  evidence = each(by_zoe[..] + by_bea, by_bea[..] + by_zoe)
+  chain = shortest(evidence, "Ann", "Dee") else panic("they're linked")
+  expect chain == by_bea
+}
+
 test "there's a chain exactly when there's a margin" (
   outcomes: List<Outcome>,
   one: Rower,

@@ -26,6 +26,15 @@ const plain = """
   Mon,2,1000,Red,3:59,Ann / Dee
   """
 
+// Kit is Blue's cox.
+const coxed = """
+  session,race,distance,boat,time,crew
+  Mon,1,1000,Blue,3:40,Ann / Bea / Kit
+  Mon,1,1000,Red,3:42,Cat / Dee
+  Mon,2,1000,Blue,3:41,Cat / Bea / Kit
+  Mon,2,1000,Red,3:41,Ann / Dee
+  """
+
 const one_unused = "1 race is in no comparison, which the report lists."
 const two_unused = "2 races are in no comparison, which the report lists."
 
@@ -64,6 +73,40 @@ test "the report says what tolerance a dispute needs" with scenarios {
     input = squad.replace("Wed,2,1000,Blue,3:46.0", "Wed,2,1000,Blue,3:46.02")
     expect run_command("report -", input: input).stdout
       .contains("Group 1 needs a tolerance of 1.51.\n\nLoop 1 is out by 4.51,")
+  })
+}
+
+test "a loop that's out by exactly what's allowed doesn't disagree" with scenarios {
+  input = """
+    session,race,distance,boat,time,crew
+    Mon,1,2000,Blue,400,Ann
+    Mon,1,2000,Red,402,Cat
+    Mon,2,2000,Blue,400,Cat
+    Mon,2,2000,Red,400,Ann
+    Tue,1,2000,Blue,400,Cat
+    Tue,1,2000,Red,402,Eve
+    Tue,2,2000,Blue,400,Eve
+    Tue,2,2000,Red,400,Cat
+    Wed,1,2000,Blue,400,Eve
+    Wed,1,2000,Red,402,Ann
+    Wed,2,2000,Blue,400,Ann
+    Wed,2,2000,Red,400,Eve
+    """
+  with_tool(() => {
+    level = run_command("report -", input: input).stdout
+    expect level.contains("""
+      Group 1
+        Place  Rower  Behind  Comparisons
+            1  Ann      0.00            2
+            1  Cat      0.00            2
+            1  Eve      0.00            2
+
+      No contradictions
+      """)
+
+    disputed = run_command("report -", input: input.replace("402,Cat", "402.2,Cat")).stdout
+    expect disputed.contains("Group 1 needs a tolerance of 0.52.\n")
+    expect disputed.contains("Loop 1 is out by 1.55, which is more than the 1.5 allowed\n")
   })
 }
 
@@ -216,6 +259,16 @@ test "--worst is for a report, takes a whole number from 1, and is in the help" 
   })
 }
 
+test "--worst takes any number that fits in 63 bits" with scenarios {
+  with_tool(() => {
+    expect run_command("report friday.csv --worst 9223372036854775807")
+      == run_command("report friday.csv --worst 3")
+
+    beyond = run_command("report friday.csv --worst 9223372036854775808")
+    expect beyond.exit_code == 2 and beyond.stdout == "" and beyond.stderr.contains("out of range")
+  })
+}
+
 test "two rowers are compared if a chain links them" with scenarios {
   with_tool(() => {
     expect run_command("compare squad.csv bea DEE").stdout == """
@@ -303,6 +356,53 @@ test "a margin between two hundredths rounds to the even one, beside other races
 
     expect run_command("pick - 1 Eve Gil", input: halfway).stdout
       == "Undecided: Eve / Gil\nNext swap: Eve and Gil\n"
+  })
+}
+
+test "rowers can be level though the table gives them different places" with scenarios {
+  input = """
+    session,race,distance,boat,time,crew
+    Mon,1,1000,Blue,200,Ann
+    Mon,1,1000,Red,201.008,Cat
+    Mon,2,1000,Blue,200,Cat
+    Mon,2,1000,Red,200,Ann
+    Tue,1,1000,Blue,200,Ann
+    Tue,1,1000,Red,201.012,Bea
+    Tue,2,1000,Blue,200,Bea
+    Tue,2,1000,Red,200,Ann
+    """
+  with_tool(() => {
+    expect run_command("report -", input: input).stdout.contains("""
+      Group 1
+        Place  Rower  Behind  Comparisons
+            1  Ann      0.00            2
+            2  Cat      0.50            1
+            3  Bea      0.51            1
+      """)
+    expect run_command("compare - Cat Bea", input: input).stdout
+      .starts_with("Cat and Bea are level.\nGive or take 0.71, so it's too close to call.\n")
+  })
+}
+
+test "a tolerance may be as long as a day" with scenarios {
+  with_tool(() => {
+    expect second_line("compare - Ann Cat --tolerance 86400", coxed)
+      == "Give or take 86400.00, so it's too close to call."
+    expect run_command("compare - Ann Cat --tolerance 86400.01", input: coxed).exit_code == 2
+  })
+}
+
+test "crews may differ in size, and a cox is one of the crew" with scenarios {
+  with_tool(() => {
+    expect run_command("compare - Ann Cat", input: coxed).stdout.starts_with("""
+      Ann is 1.00 s per 1000 m faster than Cat, by all the evidence.
+      Give or take 0.50, so it's clear.
+      """)
+
+    new_cox = coxed.replace("Cat / Bea / Kit", "Cat / Bea / Liv")
+    output = run_command("report -", input: new_cox).stdout
+    expect output.starts_with("No pair of races counts, so nobody is ranked.\n")
+    expect output.contains("Pairs that don't count\n  Mon #1 and #2  a rower joined or left\n")
   })
 }
 
@@ -479,6 +579,17 @@ test "a pick that makes no sense ends with the reason and no answer" with scenar
   })
 }
 
+test "a mistake in the file comes before a wrong name, and that before the seats" with scenarios {
+  with_tool(() => {
+    expect run_command("pick - 0 Ann Zoe", input: coxed)
+      == CommandResult { exit_code: 2, stderr: "seatrace: nobody called Zoe is in the results\n" }
+
+    refused = run_command("pick - 0 Ann Zoe", input: coxed.replace("3:42", "DNF"))
+    expect refused.exit_code == 1
+    expect refused.stderr.starts_with("seatrace: line 3: the time should look like")
+  })
+}
+
 test "a bad file ends with a message and no report" with scenarios {
   with_tool(() => {
     expect run_command("report -", input: "session,race\n") == CommandResult {
@@ -586,6 +697,54 @@ test "one letter or digit makes a rower's name, and a boat's needs none" with sc
   with_tool(() => {
     (name, typed) = each(("Ann", "Ann?"), ("Ann", "7"), ("Ann", "李"), ("Blue", "?"))
     expect run_command("report -", input: plain.replace(name, typed)).exit_code == 0
+  })
+}
+
+test "a sign for a number isn't a digit, and a look-alike isn't a ditto mark" with scenarios {
+  with_tool(() => {
+    for sign in ["②", "½"] {
+      expect_refusal(
+        coxed.replace("Bea", sign),
+        "line 2: a seat has no letter or digit, and each rower needs a name of their own",
+      )
+    }
+
+    for sign in ["½", "\u{275d}"] {
+      expect_refusal(
+        coxed.replace("Mon", sign),
+        "line 2: the session has no letter or digit, and each session needs a name of its own",
+      )
+    }
+
+    input = coxed.replace("Blue", "\u{275d}").replace("Mon,1,", "Mon,《,")
+    expect run_command("compare - Ann Cat", input: input).stdout
+      .starts_with("Ann is 1.00 s per 1000 m faster than Cat")
+  })
+}
+
+test "a row with several mistakes is refused for just one" with scenarios {
+  with_tool(() => {
+    for (row, reason) in [
+      ("^,1,far,Red,DNF,? / Dee", "the session has no letter or digit"),
+      ("Mon,1,far,Red,DNF,? / Dee", "the distance should be whole meters"),
+      ("Mon,1,1000,Red,DNF,? / Dee", "the time should look like"),
+      ("Mon,1,1000,Red,3.42,? / Dee", "the time is too fast for 1000 m"),
+      ("Mon,1,1000,Red,3:42,? / Dee", "a seat has no letter or digit"),
+      (",,far,,DNF", "a row has a different number of cells"),
+      ("»,,far,,DNF,", "the session has a ditto mark"),
+      ("^,,far,,DNF,", "the race is blank"),
+      ("^,1,,,DNF,", "the session has no letter or digit"),
+      ("Mon,1,far,,DNF,", "the distance should be whole meters"),
+      ("Mon,1,1000,,DNF,", "the boat is blank"),
+      ("Mon,1,1000,Red,3.42,", "the time is too fast for 1000 m"),
+      ("Mon,1,1000,Red,3:42,? / / »", "the crew has a ditto mark"),
+      ("Mon,1,1000,Red,3:42,? / / Dee", "the crew has a seat with no name"),
+    ] {
+      input = coxed.replace("Mon,1,1000,Red,3:42,Cat / Dee", row)
+      refused = run_command("report -", input: input)
+      expect refused.exit_code == 1 and refused.stdout == "" and refused.stderr.lines().size == 1
+      expect refused.stderr.starts_with("seatrace: line 3: {reason}")
+    }
   })
 }
 
