@@ -1,23 +1,27 @@
 // A growing set of comparisons among which no loop disagrees. Like `loops.all_agree`, it has a
 // deficit for each rower that explains every step, but it keeps them from one question to the next.
 import ./loops { Tolerance }
+import ./numbering { Arc, Numbering }
 import ./swaps { Comparison }
 
 pub type Agreement {
   tolerance: Tolerance,
-  numbers: Map<Text, Size> = Map(),
-  deficits: List<i128> = [],
-  outgoing: List<List<Arc>> = [],
+  numbers: Numbering,
+  deficits: List<i128>,
+  outgoing: List<List<Arc>>,
 }
 
-// A step, with its rowers numbered.
-type Arc { from: Size, to: Size, excess: Int }
-
-pub fn Agreement.new(tolerance: Tolerance) -> Agreement { Agreement { tolerance } }
+// It starts empty, and may then be offered any of the comparisons in `evidence`.
+pub fn Agreement.new(evidence: [Comparison], tolerance: Tolerance) -> Agreement {
+  numbers = Numbering.by_name(evidence)
+  deficits = List<i128>.filled(numbers.rower_count(), 0)
+  outgoing = List.filled(numbers.rower_count(), List<Arc>())
+  Agreement { tolerance, numbers, deficits, outgoing }
+}
 
 // Adds all of the comparisons and returns true, or adds none if a loop would then disagree.
 pub fn Agreement.admit(edit self, comparisons: [Comparison]) -> Bool {
-  arcs = loops.both_ways(comparisons).map(step => @arc_of(step))
+  arcs = @numbers.arcs(loops.both_ways(comparisons), @tolerance)
   for at, arc in arcs {
     raises = @raises_for(arc) else {
       // The deficits stay as they are, since they explain the steps that are left too.
@@ -30,14 +34,6 @@ pub fn Agreement.admit(edit self, comparisons: [Comparison]) -> Bool {
   }
 
   true
-}
-
-fn Agreement.arc_of(edit self, step: Comparison) -> Arc {
-  from = @numbers.get_or_insert(step.rower, @numbers.size)
-  to = @numbers.get_or_insert(step.rival, @numbers.size)
-  @deficits.grow_to(@numbers.size, 0)
-  @outgoing.grow_to(@numbers.size, [])
-  Arc { from, to, excess: loops.excess(step, @tolerance) }
 }
 
 // How much the rival's deficit has to rise to explain the step. It's at most 0 if it already does.

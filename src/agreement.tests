@@ -7,7 +7,8 @@ test "comparisons are admitted just when a search of every loop finds that none 
   batches: Batches,
 ) {
   tolerance: Tolerance = each(0, 0.5, 1.5)
-  var agreement = Agreement(tolerance), admitted = List<Comparison>()
+  evidence = batches.flat_map(batch => comparisons_of(batch))
+  var agreement = Agreement(evidence, tolerance), admitted = List<Comparison>()
   for batch in batches {
     comparisons = comparisons_of(batch)
     agrees = every_bad_loop(admitted + comparisons, tolerance).is_empty()

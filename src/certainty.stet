@@ -1,6 +1,7 @@
 // Says how sure each margin is, from how much it rests on each race.
-import ./fit { Equations, Link }
+import ./fit { Equations }
 import ./groups { is_linked }
+import ./numbering { Arc, Numbering }
 import ./races { Hundredths, RaceId, Seconds, to_hundredths }
 import ./standings { Group, Standings }
 import ./swaps { Comparison }
@@ -62,19 +63,19 @@ type Evidence {
 }
 
 // A comparison, with its races numbered.
-type Pair { link: Link, before: Size, after: Size }
+type Pair { arc: Arc, before: Size, after: Size }
 
 fn Evidence.new(group: Group, comparisons: [Comparison], tolerance: Seconds) -> Evidence {
   rowers = group.standings.map(standing => standing.rower)
-  links = fit.links_of(rowers, comparisons)
+  arcs = Numbering(rowers).arcs(comparisons)
   var numbers = Map<RaceId, Size>(), pairs = List<Pair>()
-  for link in links {
-    before = numbers.get_or_insert(comparisons[link.position].before, numbers.size)
-    after = numbers.get_or_insert(comparisons[link.position].after, numbers.size)
-    pairs.push(Pair { link, before, after })
+  for arc in arcs {
+    before = numbers.get_or_insert(comparisons[arc.position].before, numbers.size)
+    after = numbers.get_or_insert(comparisons[arc.position].after, numbers.size)
+    pairs.push(Pair { arc, before, after })
   }
 
-  equations = Equations(rowers.size, links)
+  equations = Equations(rowers.size, arcs)
   Evidence { rowers, tolerance, equations, pairs, race_count: numbers.size }
 }
 
@@ -100,10 +101,10 @@ fn Evidence.race_weights(self, rower: Str, rival: Str) -> List<F64> {
   // margin between these two would move that comparison's, and one solution gives them all.
   speeds = @equations.solve(totals)
   var weights = List.filled(@race_count, 0.0)
-  for Pair { link, before, after } in @pairs {
+  for Pair { arc, before, after } in @pairs {
     // A comparison's margin is half of its first race's gap, less half of its second's. That's only
     // so as it was paired, and not once it's flipped.
-    half = (speeds[link.rower] - speeds[link.rival]) / 2.0
+    half = (speeds[arc.from] - speeds[arc.to]) / 2.0
     weights[before] += half
     weights[after] -= half
   }

@@ -1,7 +1,7 @@
 // Finds the comparisons that link two rowers, so that a coach can see what an estimate rests on.
 import graph
-import ./groups
 import ./loops
+import ./numbering { Numbering }
 import ./swaps { Comparison }
 
 // Whether the steps go from `rower` to `rival`, each starting where the one before it ended.
@@ -29,14 +29,15 @@ pub fn shortest(comparisons: [Comparison], rower: Str, rival: Str) -> List<Compa
     leads(chain, rower, rival) and loops.is_made_of(chain, comparisons)
   }
 
-  var numbers = Map<Text, Size>()
-  for number, name in groups.compared_rowers(comparisons) { numbers[name] = number }
-
+  // The numbers decide between equally short chains.
+  numbers = Numbering.by_name(comparisons)
   steps = loops.both_ways(comparisons)
-  edges: List<(Int, Int)> = steps.map(step => (numbers[step.rower], numbers[step.rival]))
-  network = graph.Network.from_edges(numbers.size, edges) else panic("every rower has a number")
+  edges: List<(Int, Int)> = numbers.arcs(steps).map(arc => (arc.from, arc.to))
+  network =
+    graph.Network.from_edges(numbers.rower_count(), edges) else panic("every rower has a number")
   costs = List.filled(steps.size, u32(1))
-  path = try network.shortest_path(try numbers.get(rower), try numbers.get(rival), costs)
+  path =
+    try network.shortest_path(try numbers.number_of(rower), try numbers.number_of(rival), costs)
   chain = path.edges.map(edge => steps[edge])
   if not is_leading(chain, rower, rival) { panic("the search found a real chain") }
   chain

@@ -103,7 +103,7 @@ pub fn cover(
     for step in contradiction.steps { loop_counts.increment(pair_of(step)) }
   }
 
-  var unreported = Agreement(tolerance), needed = List<Size>()
+  var unreported = Agreement(comparisons, tolerance), needed = List<Size>()
   if not unreported.admit(comparisons.filter(step => not loop_counts.has(pair_of(step)))) {
     panic("all the loops together hide none")
   }

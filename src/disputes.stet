@@ -1,5 +1,6 @@
 // Works out how large a tolerance would settle a dispute.
 import ./loops { has_bad_loop }
+import ./numbering { Arc, Loop, Numbering }
 import ./races { Seconds }
 import ./swaps { Comparison }
 
@@ -33,36 +34,27 @@ pub fn needed_tolerance(comparisons: [Comparison]) -> Seconds {
   needed
 }
 
-// A loop, as positions in a list of steps.
-type Loop = List<Size>
-
 // The loop's mean margin, rounded up to the hundredth. A tolerance can't be negative.
 fn needed_by(steps: [Comparison], suspect: Loop) -> Seconds {
   total = suspect.sum(position => steps[position].margin().units)
   hundredth * max(total, 0).ceil_div(suspect.size * hundredth.units)
 }
 
-// A step, with its rowers numbered.
-type Arc { position: Size, from: Size, to: Size, margin: Int }
-
 // Returns a loop for each rower, and one of them has the largest mean margin of any loop. As in
 // Karp's algorithm, it finds the walk to each rower with the largest total, among those with as
 // many steps as there are rowers. Each has to repeat a rower, and one has only the worst loops.
 fn suspect_loops(steps: [Comparison]) -> List<Loop> {
-  var numbers = Map<Text, Size>(), arcs = List<Arc>()
-  for position, step in steps {
-    from = numbers.get_or_insert(step.rower, numbers.size)
-    to = numbers.get_or_insert(step.rival, numbers.size)
-    arcs.push(Arc { position, from, to, margin: step.margin().units })
-  }
+  numbers = Numbering.by_name(steps)
+  arcs = numbers.arcs(steps, tolerance: 0)
+  rower_count = numbers.rower_count()
 
   // For each length of walk, this has the last step of the best one to each rower.
-  var last_steps = List<List<Size>>(), totals = List.filled(numbers.size, 0)
-  for _ in 0..numbers.size {
-    var last = List.filled(numbers.size, Size(0))
-    var longer = List.filled(numbers.size, Int.min_value())
+  var last_steps = List<List<Size>>(), totals = List.filled(rower_count, 0)
+  for _ in 0..rower_count {
+    var last = List.filled(rower_count, Size(0))
+    var longer = List.filled(rower_count, Int.min_value())
     for arc in arcs {
-      total = totals[arc.from] + arc.margin
+      total = totals[arc.from] + arc.excess
       if total > longer[arc.to] {
         longer[arc.to] = total
         last[arc.to] = arc.position
@@ -73,7 +65,7 @@ fn suspect_loops(steps: [Comparison]) -> List<Loop> {
     totals = longer
   }
 
-  List.filled_by(numbers.size, end => last_loop(end, last_steps, arcs))
+  List.filled_by(rower_count, end => last_loop(end, last_steps, arcs))
 }
 
 // Follows the best walk back from `end`, until it repeats a rower.

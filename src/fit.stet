@@ -1,4 +1,5 @@
 // Combines repeated and conflicting evidence by least squares, with every comparison counting once.
+import ./numbering { Arc, Numbering }
 import ./races { Seconds }
 import ./swaps { Comparison }
 
@@ -13,18 +14,18 @@ const picosecond: Attoseconds = 1_000_000
 pub fn speeds(rowers: [Text], comparisons: [Comparison]) -> List<Attoseconds> {
   claim result.size == rowers.size
 
-  links = links_of(rowers, comparisons)
-  equations = Equations(rowers.size, links)
+  arcs = Numbering(rowers).arcs(comparisons)
+  equations = Equations(rowers.size, arcs)
   var found = List<Attoseconds>.filled(rowers.size, 0)
 
   // The floats' errors grow with every margin in the group. So what the speeds leave unexplained is
   // worked out in whole numbers, and solved for again in a finer unit.
   for unit in [microsecond, picosecond, 1] {
     var totals = List<Attoseconds>.filled(rowers.size, 0)
-    for Link { position, rower, rival } in links {
-      unexplained = fine_margin(comparisons[position]) - (found[rower] - found[rival])
-      totals[rower] += unexplained
-      totals[rival] -= unexplained
+    for arc in arcs {
+      unexplained = fine_margin(comparisons[arc.position]) - (found[arc.from] - found[arc.to])
+      totals[arc.from] += unexplained
+      totals[arc.to] -= unexplained
     }
 
     for at, correction in equations.solve(totals.map(total => F64(total) / F64(unit))) {
@@ -55,21 +56,6 @@ pub fn to_seconds(lead: Attoseconds) -> Seconds {
   Seconds.units(Int(lead.sign() * ((lead.abs() + microsecond / 2 + picosecond) / microsecond)))
 }
 
-// One of a group's comparisons, as its position in their list and those of its rowers in theirs.
-pub data Link { position: Size, rower: Size, rival: Size }
-
-pub fn links_of(rowers: [Text], comparisons: [Comparison]) -> List<Link> {
-  var numbers = Map<Text, Size>(), links = List<Link>()
-  for number, rower in rowers { numbers[rower] = number }
-  for position, comparison in comparisons {
-    rower = numbers.get(comparison.rower) else continue
-    rival = numbers.get(comparison.rival) else panic("a group has both ends of its comparisons")
-    links.push(Link { position, rower, rival })
-  }
-
-  links
-}
-
 // Each rower's equation says that, over all their comparisons, the estimated margins add up to a
 // total. Only the totals depend on the times, so the rest is worked out once, for any totals.
 pub type Equations { rows: List<Row> }
@@ -80,11 +66,11 @@ type Row { weights: List<F64> }
 // Gaussian elimination, from the last unknown to the second. Only differences are measured, so the
 // first is fixed at 0. A linked group's diagonal stays positive and dominant, so no rows are
 // swapped.
-pub fn Equations.new(rower_count: Size, links: [Link]) -> Equations {
+pub fn Equations.new(rower_count: Size, arcs: [Arc]) -> Equations {
   var rows = List.filled(rower_count, Row { weights: List.filled(rower_count, 0.0) })
-  for link in links {
-    rows[link.rower].add_margin(link.rower, link.rival)
-    rows[link.rival].add_margin(link.rival, link.rower)
+  for arc in arcs {
+    rows[arc.from].add_margin(arc.from, arc.to)
+    rows[arc.to].add_margin(arc.to, arc.from)
   }
 
   for column in reverse 1..rows.size {

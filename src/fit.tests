@@ -73,7 +73,7 @@ test "a long chain loses no precision" {
 
 test "one set of equations is solved for different totals" {
   triangle = [beats("Ann", "Bea", 0), beats("Bea", "Cat", 0), beats("Cat", "Ann", 0)]
-  equations = Equations(3, links_of(["Ann", "Bea", "Cat"], triangle))
+  equations = Equations(3, Numbering.by_name(triangle).arcs(triangle))
   expect equations.solve([3.0, -3.0, 0.0]) == [0.0, -2.0, -1.0]
   expect equations.solve([0.0, -6.0, 6.0]) == [0.0, -2.0, 2.0]
 }

@@ -4,19 +4,16 @@
 // never visits a rower twice, so other loops that disagree can hide a long one from it. But it does
 // find a loop through any step that's on one of up to four steps, or on the shortest one of all.
 import ./loops { Tolerance }
+import ./numbering { Arc, Loop, Numbering }
 import ./swaps { Comparison }
 
-// Returns the loops as positions in `steps`: at most one for each step, which comes first in it.
-pub fn find_loops(steps: [Comparison], tolerance: Tolerance) -> List<List<Size>> {
-  var numbers = Map<Text, Size>(), arcs = List<Arc>()
-  for position, step in steps {
-    from = numbers.get_or_insert(step.rower, numbers.size)
-    to = numbers.get_or_insert(step.rival, numbers.size)
-    arcs.push(Arc { position, from, to, excess: loops.excess(step, tolerance) })
-  }
+// Returns at most one loop for each step, which comes first in it.
+pub fn find_loops(steps: [Comparison], tolerance: Tolerance) -> List<Loop> {
+  numbers = Numbering.by_name(steps)
+  arcs = numbers.arcs(steps, tolerance)
 
   // Of several steps from one rower to another, the largest makes any loop disagree the most.
-  var outgoing = List.filled(numbers.size, List<Arc>())
+  var outgoing = List.filled(numbers.rower_count(), List<Arc>())
   for _, repeats in arcs.group_by(arc => (arc.from, arc.to)) {
     largest = repeats.max_by(arc => arc.excess) else panic("a group isn't empty")
     outgoing[largest.from].push(largest)
@@ -24,9 +21,6 @@ pub fn find_loops(steps: [Comparison], tolerance: Tolerance) -> List<List<Size>>
 
   arcs.filter_map(arc => loop_through(arc, outgoing))
 }
-
-// A step, with its rowers numbered.
-type Arc { position: Size, from: Size, to: Size, excess: Int }
 
 // A chain of steps, with the rowers that they arrive at and their total excess.
 type Trail { positions: List<Size>, rowers: List<Size>, excess: Int }
@@ -39,7 +33,7 @@ fn Trail.extended(self, arc: Arc) -> Trail {
   }
 }
 
-fn loop_through(first: Arc, outgoing: [List<Arc>]) -> List<Size>? {
+fn loop_through(first: Arc, outgoing: [List<Arc>]) -> Loop? {
   var most_excess = List<Int?>.filled(outgoing.size, none)
   most_excess[first.from] = 0  // A trail back to the start only counts if it disagrees.
 
