@@ -1,6 +1,6 @@
 // Chooses which of the loops that disagree to report. There can be exponentially many, so a loop is
 // only reported if it names a pair of races that no shorter or worse one has.
-import ./agreement { Agreement }
+import ./coverage { Coverage }
 import ./loop_search
 import ./loops { Tolerance, disagrees, is_made_of }
 import ./races { RaceId, Seconds }
@@ -23,11 +23,8 @@ pub fn Contradiction.races(self) -> List<RaceId> {
   Set.of(@steps.flat_map(step => [step.before, step.after])).keys()
 }
 
-type RacePair = (RaceId, RaceId)
-
-fn pair_of(step: Comparison) -> RacePair { (step.before, step.after) }
-
-spec fn is_reported(found: [Contradiction], before: RaceId, after: RaceId) -> Bool {
+// Whether one of the loops has a step from this pair of races.
+pub spec fn is_reported(found: [Contradiction], before: RaceId, after: RaceId) -> Bool {
   any contradiction in found {
     any step in contradiction.steps { step.before == before and step.after == after }
   }
@@ -61,88 +58,32 @@ pub fn find(comparisons: [Comparison], tolerance: Tolerance) -> List<Contradicti
   claim are_real(result, comparisons, tolerance)
   claim hide_none(result, comparisons, tolerance)
 
-  steps = loops.both_ways(comparisons)
-  var findings = Findings {}
+  var found = List<Contradiction>(), named = Coverage(found)
 
   // One loop can hide another from the search, so it goes on until what's left all agrees.
   loop {
-    invariant are_real(findings.contradictions, comparisons, tolerance)
+    invariant are_real(found, comparisons, tolerance)
+    invariant named.is_backed_by(found)
 
-    unreported = steps.filter(step => not findings.pairs.has(pair_of(step)))
-    prove every step: Comparison {
-      if loops.is_step_of(step, comparisons) {
-        unreported.has(step) or is_reported(findings.contradictions, step.before, step.after)
-      }
-    }
-
-    if loops.all_agree(unreported, tolerance) { return findings.contradictions }
+    unreported = loops.both_ways(named.uncovered(comparisons))
+    if loops.all_agree(unreported, tolerance) { return found }
 
     candidates = shortest_first(unreported, tolerance)
     if candidates.is_empty() { panic("the search finds the shortest loop that disagrees") }
     for candidate in candidates {
+      invariant are_real(found, comparisons, tolerance)
+      invariant named.is_backed_by(found)
+
       prove is_made_of(candidate.steps, comparisons)
       if not loops.is_disagreeing(candidate.steps, tolerance) {
         panic("the search found a real loop")
       }
 
-      findings.add_if_new(candidate)
+      if candidate.steps.all(step => named.covers(step)) { continue }
+      named.add(candidate)
+      found.push(candidate)
     }
   }
-}
-
-// Returns the positions of the later loops that have to be reported with the first `count`, so that
-// none is hidden. Starting from the last, each is left out if the rest can do without it.
-pub fn cover(
-  found: [Contradiction],
-  count: Size,
-  comparisons: [Comparison],
-  tolerance: Tolerance,
-) -> List<Size> {
-  var loop_counts = Map<RacePair, Int>()
-  for contradiction in found {
-    for step in contradiction.steps { loop_counts.increment(pair_of(step)) }
-  }
-
-  var unreported = Agreement(comparisons, tolerance), needed = List<Size>()
-  if not unreported.admit(comparisons.filter(step => not loop_counts.has(pair_of(step)))) {
-    panic("all the loops together hide none")
-  }
-
-  for at in reverse count..found.size {
-    steps = found[at].steps
-    if unreported.admit(steps.filter(step => loop_counts[pair_of(step)] == 1)) {
-      for step in steps { loop_counts[pair_of(step)] -= 1 }
-    } else {
-      needed.push(at)
-    }
-  }
-
-  needed.reversed()
-}
-
-// Whether the comparisons that are in none of these loops all agree.
-pub fn rest_agrees(
-  found: [Contradiction],
-  comparisons: [Comparison],
-  tolerance: Tolerance,
-) -> Bool {
-  claim if result { hide_none(found, comparisons, tolerance) }
-
-  var pairs = Set<RacePair>()
-  for contradiction in found {
-    invariant every pair in pairs { is_reported(found, pair.0, pair.1) }
-
-    for step in contradiction.steps { pairs.add(pair_of(step)) }
-  }
-
-  unreported = loops.both_ways(comparisons).filter(step => not pairs.has(pair_of(step)))
-  prove every step: Comparison {
-    if loops.is_step_of(step, comparisons) {
-      unreported.has(step) or is_reported(found, step.before, step.after)
-    }
-  }
-
-  loops.all_agree(unreported, tolerance)
 }
 
 fn shortest_first(steps: [Comparison], tolerance: Tolerance) -> List<Contradiction> {
@@ -153,16 +94,4 @@ fn shortest_first(steps: [Comparison], tolerance: Tolerance) -> List<Contradicti
   loop_search.find_loops(steps, tolerance)
     .map(positions => Contradiction { steps: positions.map(position => steps[position]) })
     .sorted_by(candidate => (candidate.steps.size, -candidate.disagreement()))
-}
-
-type Findings { contradictions: List<Contradiction> = [], pairs: Set<RacePair> = Set() }
-  claim every pair in @pairs { is_reported(@contradictions, pair.0, pair.1) }
-
-fn Findings.add_if_new(edit self, contradiction: Contradiction) {
-  claim every kept in @contradictions { kept == contradiction or (old @contradictions).has(kept) }
-
-  if contradiction.steps.all(step => @pairs.has(pair_of(step))) { return }
-
-  @contradictions.push(contradiction)
-  for step in contradiction.steps { @pairs.add(pair_of(step)) }
 }

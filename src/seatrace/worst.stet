@@ -1,5 +1,7 @@
 // Chooses the loops that are most worth the coach's time.
+import ./agreement { Agreement }
 import ../contradictions
+import ../coverage { Coverage }
 import ../loops { total_margin }
 import ../../seat_race { Comparison, Contradiction, Tolerance }
 
@@ -59,13 +61,38 @@ pub fn shortlist(
 
   ranked = worst_first(found).map(at => found[at])
   shown = ranked.first_items(limit)
-  also_shown =
-    contradictions.cover(ranked, shown.size, comparisons, tolerance).map(at => ranked[at])
-  if not contradictions.rest_agrees(shown + also_shown, comparisons, tolerance) {
+  also_shown = loops_to_add(ranked, shown.size, comparisons, tolerance).map(at => ranked[at])
+  unreported = Coverage(shown + also_shown).uncovered(comparisons)
+  if not loops.all_agree(loops.both_ways(unreported), tolerance) {
     panic("the added loops leave none hidden")
   }
 
   Shortlist { shown, also_shown, left_out: found.size - shown.size - also_shown.size }
+}
+
+// Returns the positions of the later loops that have to be shown with the first `count`, so that
+// none is hidden. Starting from the last, each is left out if the rest can do without it.
+fn loops_to_add(
+  ranked: [Contradiction],
+  count: Size,
+  comparisons: [Comparison],
+  tolerance: Tolerance,
+) -> List<Size> {
+  var named = Coverage(ranked), unreported = Agreement(comparisons, tolerance)
+  if not unreported.admit(named.uncovered(comparisons)) {
+    panic("all the loops together hide none")
+  }
+
+  var needed = List<Size>()
+  for at in reverse count..ranked.size {
+    if unreported.admit(ranked[at].steps.filter(step => named.loop_count(step) == 1)) {
+      named.remove(ranked[at])
+    } else {
+      needed.push(at)
+    }
+  }
+
+  needed.reversed()
 }
 
 fn worst_first(found: [Contradiction]) -> List<Size> {

@@ -1,4 +1,4 @@
-import ./fixtures { Outcome, comparisons_of, every_bad_loop }
+import ../fixtures { Outcome, comparisons_of, every_bad_loop }
 
 type Batch = List<Outcome> where it.size <= 3
 type Batches = List<Batch> where it.size <= 10

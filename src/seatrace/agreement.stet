@@ -1,8 +1,8 @@
 // A growing set of comparisons among which no loop disagrees. Like `loops.all_agree`, it has a
 // deficit for each rower that explains every step, but it keeps them from one question to the next.
-import ./loops { Tolerance }
-import ./numbering { Arc, Numbering }
-import ./swaps { Comparison }
+import ../loops { Tolerance }
+import ../numbering { Arc, Numbering }
+import ../swaps { Comparison }
 
 pub type Agreement {
   tolerance: Tolerance,
