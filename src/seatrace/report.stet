@@ -5,7 +5,7 @@ import ../races { to_hundredths }
 import ../../seat_race {
   Analysis, Certainty, Comparison, Contradiction, Group, Pick, RaceId, Seconds,
 }
-import ./worst { LoopCount, Shortlist }
+import ./worst { LoopCount }
 
 // With a `loop_limit`, it prints that many of the worst loops, and only as many of the others as
 // it takes to hide no contradiction.
@@ -126,10 +126,22 @@ fn contradiction_sections(analysis: Analysis, loop_limit: LoopCount?) -> List<Te
   if analysis.standings.comparisons.is_empty() { return [] }
 
   found = analysis.contradictions
-  verdict = if found.is_empty() {
+  var sections: List<Text> = [contradiction_summary(analysis)]
+  if loop_limit is some(limit) {
+    sections.append(shortlist_sections(analysis, limit))
+  } else {
+    sections.append(loop_sections(found, analysis.tolerance))
+  }
+
+  if found.size > 1 { sections.append(suspect_sections(found)) }
+  sections
+}
+
+fn contradiction_summary(analysis: Analysis) -> Text {
+  verdict = if analysis.contradictions.is_empty() {
     "No contradictions"
   } else {
-    found.size.with_noun("contradiction", "contradictions")
+    analysis.contradictions.size.with_noun("contradiction", "contradictions")
   }
 
   var summary = "{verdict} at a tolerance of {exact(analysis.tolerance)} for each comparison.\n"
@@ -139,29 +151,36 @@ fn contradiction_sections(analysis: Analysis, loop_limit: LoopCount?) -> List<Te
     summary.add("Group {at + 1} needs a tolerance of {seconds(needed)}.\n")
   }
 
-  listed = if loop_limit is some(limit) {
-    worst.shortlist(found, limit, analysis.standings.comparisons, analysis.tolerance)
-  } else {
-    Shortlist { shown: found, left_out: 0 }
-  }
+  summary
+}
 
-  var sections: List<Text> = [summary]
-  for at, contradiction in listed.shown + listed.also_shown {
-    if at == listed.shown.size {
-      sections.push("Also shown, so that no contradiction is hidden:\n")
-    }
-
-    allowed = analysis.tolerance * contradiction.steps.size
-    error = seconds_above(contradiction.disagreement(), allowed)
-    title = "Loop {at + 1} is out by {error}, which is more than the {exact(allowed)} allowed"
-    sections.push(section(title, contradiction.steps.map(step => step_row(step))))
+fn shortlist_sections(analysis: Analysis, limit: LoopCount) -> List<Text> {
+  tolerance = analysis.tolerance
+  listed =
+    worst.shortlist(analysis.contradictions, limit, analysis.standings.comparisons, tolerance)
+  var sections = loop_sections(listed.worst, tolerance)
+  if not listed.added.is_empty() {
+    sections.push("Also shown, so that no contradiction is hidden:\n")
+    sections.append(loop_sections(listed.added, tolerance, first_number: listed.worst.size + 1))
   }
 
   if listed.left_out > 0 {
     sections.push("{listed.left_out.with_noun("more loop isn't", "more loops aren't")} shown.\n")
   }
 
-  if found.size > 1 { sections.extend(suspect_sections(found)) }
+  sections
+}
+
+fn loop_sections(found: [Contradiction], tolerance: Seconds, first_number: Int = 1) -> List<Text> {
+  var sections = List<Text>()
+  for at, contradiction in found {
+    number = first_number + at
+    allowed = tolerance * contradiction.steps.size
+    error = seconds_above(contradiction.disagreement(), allowed)
+    title = "Loop {number} is out by {error}, which is more than the {exact(allowed)} allowed"
+    sections.push(section(title, contradiction.steps.map(step => step_row(step))))
+  }
+
   sections
 }
 

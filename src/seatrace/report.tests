@@ -221,7 +221,7 @@ test "a limit prints the shortlist in place of the loops, and changes nothing el
   for limit in 1..=found.size + 1 {
     var expected = copy parts[..first]
     listed = worst.shortlist(found, limit, analysis.standings.comparisons, analysis.tolerance)
-    for at, contradiction in listed.shown + listed.also_shown {
+    for at, contradiction in listed.worst + listed.added {
       if at == limit {
         expected.push("Also shown, so that no contradiction is hidden:")
       }
@@ -230,7 +230,7 @@ test "a limit prints the shortlist in place of the loops, and changes nothing el
       expected.push(parts[first + was_at].replace("Loop {was_at + 1} ", "Loop {at + 1} "))
     }
 
-    left_out = found.size - limit - listed.also_shown.size
+    left_out = found.size - limit - listed.added.size
     if left_out == 1 { expected.push("1 more loop isn't shown.") }
     if left_out > 1 { expected.push("{left_out} more loops aren't shown.") }
     expected.extend(parts[first + found.size..])

@@ -7,11 +7,9 @@ import ../../seat_race { Comparison, Contradiction, Tolerance }
 
 pub type LoopCount = Int where it >= 1
 
-// The worst loops, those that follow them so that no contradiction is hidden, and how many others
-// there are.
 pub data Shortlist {
-  shown: List<Contradiction>,
-  also_shown: List<Contradiction> = [],
+  worst: List<Contradiction>,
+  added: List<Contradiction> = [],  // These follow the worst, so that no contradiction is hidden.
   left_out: Int,
 }
 
@@ -43,31 +41,31 @@ pub fn shortlist(
   tolerance: Tolerance,
 ) -> Shortlist {
   require found.all(contradiction => contradiction.steps.size > 0)
-  claim result.shown.size == min(limit, found.size)
-  claim result.shown.size + result.also_shown.size + result.left_out == found.size
+  claim result.worst.size == min(limit, found.size)
+  claim result.worst.size + result.added.size + result.left_out == found.size
   claim any order: List<Size> {
-    is_worst_first(order, found) and every at, shown in result.shown { shown == found[order[at]] }
+    is_worst_first(order, found) and every at, shown in result.worst { shown == found[order[at]] }
   }
 
   // None of the first loops takes the place of a worse one.
   claim every other in found {
-    result.shown.has(other) or every shown in result.shown { not is_worse(other, shown) }
+    result.worst.has(other) or every shown in result.worst { not is_worse(other, shown) }
   }
 
-  claim every added in result.also_shown { found.has(added) }
+  claim every added in result.added { found.has(added) }
 
   // This one is checked on every call.
-  claim contradictions.hide_none(result.shown + result.also_shown, comparisons, tolerance)
+  claim contradictions.hide_none(result.worst + result.added, comparisons, tolerance)
 
   ranked = worst_first(found).map(at => found[at])
-  shown = ranked.first_items(limit)
-  also_shown = loops_to_add(ranked, shown.size, comparisons, tolerance).map(at => ranked[at])
-  unreported = Coverage(shown + also_shown).uncovered(comparisons)
+  worst = ranked.first_items(limit)
+  added = loops_to_add(ranked, worst.size, comparisons, tolerance).map(at => ranked[at])
+  unreported = Coverage(worst + added).uncovered(comparisons)
   if not loops.all_agree(loops.both_ways(unreported), tolerance) {
     panic("the added loops leave none hidden")
   }
 
-  Shortlist { shown, also_shown, left_out: found.size - shown.size - also_shown.size }
+  Shortlist { worst, added, left_out: found.size - worst.size - added.size }
 }
 
 // Returns the positions of the later loops that have to be shown with the first `count`, so that

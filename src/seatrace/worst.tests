@@ -17,14 +17,14 @@ fn worst_alone(found: [Contradiction], limit: LoopCount) -> Shortlist {
 
 test "a loop is worse if it's out by more for each comparison, and not in all" {
   found = [ring("a", 2, 2), ring("b", 3, 3.4), ring("c", 2, 2.4)]
-  expect worst_alone(found, 1) == Shortlist { shown: [found[2]], left_out: 2 }
+  expect worst_alone(found, 1) == Shortlist { worst: [found[2]], left_out: 2 }
   expect worst_alone(found, each(3, Int.max_value()))
-    == Shortlist { shown: [found[2], found[1], found[0]], left_out: 0 }
+    == Shortlist { worst: [found[2], found[1], found[0]], left_out: 0 }
 }
 
 test "a third of a microsecond for each comparison makes a loop worse" {
   found = [ring("a", 2, 2), ring("b", 3, 3.000001)]
-  expect worst_alone(found, 1).shown == [found[1]]
+  expect worst_alone(found, 1).worst == [found[1]]
 }
 
 // With so few sizes and errors, ties are common. Every size divides 12.
@@ -43,14 +43,14 @@ test "the shortlist matches taking the first of the worst, again and again" (sha
     worst = twelfths.find_max_by(badness => badness) else panic("some are left")
     twelfths[worst] = 0
     shown.push(found[worst])
-    expect worst_alone(found, taken) == Shortlist { shown, left_out: found.size - taken }
+    expect worst_alone(found, taken) == Shortlist { worst: shown, left_out: found.size - taken }
   }
 
-  expect worst_alone(found, found.size + 1) == Shortlist { shown, left_out: 0 }
+  expect worst_alone(found, found.size + 1) == Shortlist { worst: shown, left_out: 0 }
 }
 
 test "loops that share no comparison are all shown, and still worst first" {
   found = [ring("a", 2, 2), ring("b", 3, 3.4), ring("c", 2, 2), ring("d", 2, 2.4)]
   expect shortlist(found, 1, found.flat_map(contradiction => contradiction.steps), 0.5)
-    == Shortlist { shown: [found[3]], also_shown: [found[1], found[0], found[2]], left_out: 0 }
+    == Shortlist { worst: [found[3]], added: [found[1], found[0], found[2]], left_out: 0 }
 }
