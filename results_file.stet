@@ -8,7 +8,9 @@ pub module
 
 import csv
 import unicode
-import ./seat_race { Boat, FinishTime, Meters, Race, RaceId, Seconds }
+import ./seat_race { Boat, Meters, Race, RaceId }
+import ./src/results/names { Spellings, has_letter_or_digit, is_ditto, key_of, looks_blank }
+import ./src/results/times { is_rowable, pace_fault, parse_time }
 
 pub data Mistake { line: Int, message: Text }
 
@@ -37,11 +39,6 @@ spec fn is_race_of(race: Race, rows: [Row]) -> Bool {
   rows.size == 2
     and race.is_between(rows[0].boat, rows[1].boat)
     and every row in rows { row.id == race.id and row.distance == race.distance }
-}
-
-// Whether the pace is from 1:40 to 20:00 per 1000 m.
-spec fn is_rowable(time: Seconds, distance: Int) -> Bool {
-  100 * distance * 1_000_000 <= time.units * 1000 <= 1200 * distance * 1_000_000
 }
 
 // Returns the races in the order that they first appear, or fails with a Mistake.
@@ -160,11 +157,11 @@ fn rows_of(lines: [Line]) -> List<Row> {
   }
 
   header = read_header(lines.first() else Line { number: 1, cells: [] })
-  var spellings = Spellings {}
+  var spellings = FirstSpellings {}
   lines[1..].map(line => read_row(header, line, edit spellings))
 }
 
-fn read_row(header: Header, typed: Line, edit spellings: Spellings) -> Row {
+fn read_row(header: Header, typed: Line, edit spellings: FirstSpellings) -> Row {
   claim if succeeds { result.line == typed.number }
   claim if fails Mistake { line, .. } { line == typed.number }
 
@@ -174,8 +171,8 @@ fn read_row(header: Header, typed: Line, edit spellings: Spellings) -> Row {
   }
 
   id = RaceId {
-    session: spellings.of(:session, header.cell(typed, :session)),
-    name: spellings.of(:race, header.cell(typed, :race)),
+    session: spellings.sessions.of(header.cell(typed, :session)),
+    name: spellings.races.of(header.cell(typed, :race)),
   }
 
   // Every ^ or -//- would be the same session, and would pair races from different days.
@@ -188,7 +185,7 @@ fn read_row(header: Header, typed: Line, edit spellings: Spellings) -> Row {
 
   distance = parse_distance(header.cell(typed, :distance))
     else fail Mistake { line, message: "the distance should be whole meters, such as 1000" }
-  name = spellings.of(:boat, header.cell(typed, :boat))
+  name = spellings.boats.of(header.cell(typed, :boat))
   time = parse_time(header.cell(typed, :time)) else fail Mistake {
     line,
     message: "the time should look like 3:21.4 or 201.4, and be above 0 and at most 24 hours",
@@ -201,7 +198,7 @@ fn read_row(header: Header, typed: Line, edit spellings: Spellings) -> Row {
     }
   }
 
-  crew = header.cell(typed, :crew).split('/').map(rower => spellings.of(:crew, rower))
+  crew = header.cell(typed, :crew).split('/').map(rower => spellings.rowers.of(rower))
   if crew.any(rower => looks_blank(rower)) {
     fail Mistake { line, message: "the crew has a seat with no name" }
   }
@@ -233,26 +230,12 @@ fn Header.cell(self, line: Line, column: Column) -> Str {
   text
 }
 
-// The first and last code point of each range.
-const quotation_marks: List<Int> =
-  unicode.property_ranges("Quotation_Mark") else panic("Unicode has this property")
-
-// The double prime and the ditto mark itself aren't among Unicode's quotation marks.
-fn is_ditto_mark(char: Char) -> Bool {
-  char is '\u{2033}' | '\u{3003}'
-    or quotation_marks.chunks(2).any(range => range[0] <= Int(char) <= range[1])
-}
-
-// As a name, every ditto mark would be the same session, boat or rower, whichever it stood for.
-fn is_ditto(typed: Str) -> Bool {
-  not looks_blank(typed) and typed.chars.all(char => is_unseen(char) or is_ditto_mark(char))
-}
-
-// The first spelling of each name, so that "ann  lee" later in the file is still Ann Lee.
-type Spellings { by_key: Map<(Column, Text), Text> = Map() }
-
-fn Spellings.of(edit self, column: Column, typed: Str) -> Text {
-  @by_key.get_or_insert((column, key_of(typed)), tidy_name(typed))
+// Each column of names keeps its own, so a boat's name has no bearing on how a rower's is spelled.
+type FirstSpellings {
+  sessions: Spellings = Spellings(),
+  races: Spellings = Spellings(),
+  boats: Spellings = Spellings(),
+  rowers: Spellings = Spellings(),
 }
 
 // Finds the name that someone meant, by the same rule that matches names within a file.
@@ -261,69 +244,7 @@ pub fn find_name(names: [Text], typed: Str) -> Text? {
   try names.first_where(name => key_of(name) == key)
 }
 
-// Two spellings have one key if they differ only in case, in spacing, in the curl of an apostrophe
-// or in what can't be seen.
-fn key_of(typed: Str) -> Text {
-  var visible = ""
-  for char in typed.chars {
-    if unicode.is_default_ignorable(char) { continue }
-    visible.push_char(if char is '‘' | '’' { '\'' } else { char })
-  }
-
-  unicode.name_key(tidy_name(visible))
-}
-
-fn is_unseen(char: Char) -> Bool { char.is_space() or unicode.is_default_ignorable(char) }
-
-fn looks_blank(typed: Str) -> Bool { typed.chars.all(char => is_unseen(char)) }
-
-// A few letters are fillers that can't be seen, so they don't count.
-fn has_letter_or_digit(typed: Str) -> Bool {
-  typed.chars.any(
-    char => (unicode.is_letter(char) or unicode.is_digit(char)) and not is_unseen(char)
-  )
-}
-
-fn tidy_name(typed: Str) -> Text { unicode.words(typed).join(" ") }
-
 fn parse_distance(text: Str) -> Meters? { Meters.of(try text.trim_suffix("m").trim().to_int()) }
-
-// Reads seconds, minutes:seconds or hours:minutes:seconds.
-fn parse_time(text: Str) -> FinishTime? {
-  parts = text.split(':').list()
-  if parts.size > 3 { return none }
-
-  var total: Seconds = 0
-  for at, part in parts {
-    is_last = at == parts.size - 1
-    if not part.bytes.all(byte => byte.is_digit() or (is_last and byte == '.')) { return none }
-
-    // Otherwise 3:41 that lost a digit would be read as 3:04.
-    if at > 0 and part.cut('.').0.size != 2 { return none }
-
-    value = try Seconds.read(part)
-    if value > 86_400 or (at > 0 and value >= 60) { return none }
-    total = total * 60 + value
-  }
-
-  FinishTime.of(total)
-}
-
-// In seconds per 1000 m. A time beyond these was mistyped, as 3.58 or 3:58:00 is for 3:58.
-const fastest_pace: Seconds = 100
-const slowest_pace: Seconds = 1200
-
-type PaceFault = fast | slow
-
-fn pace_fault(time: FinishTime, distance: Meters) -> PaceFault? {
-  claim (result is none) == is_rowable(time, distance)
-
-  // Multiplying both sides by the distance leaves nothing to round.
-  scaled = i128(time.units) * 1000
-  if scaled < i128(fastest_pace.units) * distance { return :fast }
-  if scaled > i128(slowest_pace.units) * distance { return :slow }
-  none
-}
 
 fn race_of(rows: [Row]) -> Race {
   proved require every row in rows { row.id == rows[0].id }

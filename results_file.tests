@@ -1,5 +1,8 @@
 import random
+import ./seat_race { FinishTime, Seconds }
 import ./src/fixtures { race }
+import ./src/results/names { every_ditto }
+import ./src/results/times { Microseconds, written_time }
 
 const header = "session,race,distance,boat,time,crew\n"
 
@@ -60,6 +63,12 @@ test "names keep their first spelling, whatever their case and spacing" {
   expect second.rowers() == ["Bea", "Zoë Lee"]
 }
 
+test "each column keeps its own spelling of a name" {
+  [found] = parse("{header}ann,anN,1000,ANN,200,Ann\nANN,ann,1000,Red,200,Bea\n")
+    else panic("there's one race")
+  expect "{found.id}" == "ann #anN" and found.first.name == "ANN" and found.first.crew == ["Ann"]
+}
+
 test "any kind of space in a name is just a space" {
   typed = each("Ann\u{a0}Lee", "Ann\tLee", "Ann \u{2009}Lee", "\u{3000}Ann\u{202f}Lee\u{a0}")
   text = "{header}Mon,1,1000,Blue,200,Ann Lee\nMon,1,1000,Red,200,{typed}\n"
@@ -93,55 +102,6 @@ test "a name that can't be seen is blank" {
   expect mistake_in_row("Mon,1,1000,\u{200b},200,Bea") == "line 3: the boat is blank"
   expect mistake_in_row("Mon,1,1000,Red,200,Bea / \u{200b}")
     == "line 3: the crew has a seat with no name"
-}
-
-test "times" {
-  expect parse_time("201.4") == 201.4 and parse_time("3:21.4") == 201.4
-  expect parse_time("0:03:21.400") == 201.4 and parse_time("75:00") == 4500
-  expect parse_time("24:00:00") == 86_400 and parse_time("0.000001") == 0.000001
-
-  bad = each(
-    "",
-    ".",
-    "0",
-    "-5",
-    "1e2",
-    "3:",
-    ":21",
-    "3:60",
-    "3:-1",
-    "1.5:00",
-    "0:03.5:00",
-    "3.21.4",
-    "1:60:00",
-    "0:0:3:21",
-    "0:00:03:21",
-    "24:00:00.1",
-    "0.0000001",
-    "9000000000000:00",
-    "DNF",
-  )
-  expect parse_time(bad) is none
-}
-
-// Some digits, as they're typed and as a number.
-fn digits(count: Int) -> (Text, Int) { ("0123"[..count], [0, 0, 1, 12, 123][count]) }
-
-test "a time is read just when it has two digits after each colon" {
-  (first, lead) = each(("3", 3), ("03", 3), ("003", 3), ("12", 12))
-  counts = List.filled_by(each(0..=2), _ => each(0..=4))
-  (fraction, microseconds) = each(("", 0), (".", 0), (".5", 500_000), (".25", 250_000))
-  var typed = "{first}", whole = lead
-  for count in counts {
-    typed.add(":{digits(count).0}")
-    whole = whole * 60 + digits(count).1
-  }
-
-  if counts.all(count => count == 2) {
-    expect parse_time(typed + fraction) == Seconds.units(whole * 1_000_000 + microseconds)
-  } else {
-    expect parse_time(typed + fraction) is none
-  }
 }
 
 test "paces of 1:40 and 20:00 are accepted, and a microsecond beyond them isn't" {
@@ -240,16 +200,13 @@ test "a ditto mark that a spreadsheet saved can't pair the races of two sessions
     == "line 4: the session has a ditto mark, so write it out"
 }
 
-test "any time is read or refused without a panic" (text: Text) { _ = parse_time(text) }
-
 // What follows writes races out as a coach might, and expects to read the same races back.
 
 // Among them they have every separator, quotes, apostrophes, a space and letters that aren't ASCII.
-const names: List<Text> = [
+const awkward_names: List<Text> = [
   "Ann Lee", "Zoë O'Neil", "Smith, J", "a;b", "x|y", "Jo \"Stroke\" Ng", "7", "李", "‘t Hart’s",
 ]
 
-type Microseconds = Int where 1 <= it <= 86_400_000_000
 type CrewSize = Int where 1 <= it <= 4
 
 // At the fastest pace, the longest of these takes the whole day that a time may last.
@@ -282,7 +239,7 @@ fn rowable_time(drawn: Microseconds, distance: Course) -> FinishTime {
 fn drawn_races(entries: [Entry], edit rng: random.Rng) -> List<Race> {
   var races = List<Race>()
   for at, entry in entries {
-    var rowers = copy names, hulls = copy names
+    var rowers = copy awkward_names, hulls = copy awkward_names
     rng.shuffle(edit rowers)
     rng.shuffle(edit hulls)
     boats = List.filled_by(2, side => Boat {
@@ -291,21 +248,11 @@ fn drawn_races(entries: [Entry], edit rng: random.Rng) -> List<Race> {
       time: rowable_time(entry.times[side], entry.distance),
     })
 
-    id = RaceId { session: names[at % 3], name: "{at / 3}" }
+    id = RaceId { session: awkward_names[at % 3], name: "{at / 3}" }
     races.push(Race(id, entry.distance, boats[0], boats[1]))
   }
 
   races
-}
-
-fn written_time(time: Seconds, edit rng: random.Rng) -> Text {
-  minutes = time.units / 60_000_000
-  seconds = Seconds.units(time.units % 60_000_000).text().pad_start(9, '0')
-  match rng.below(3) {
-    0 => time.text().without_trailing_zeros()
-    1 => "{minutes}:{seconds}"
-    else => "{minutes / 60}:{(minutes % 60).zero_pad(2)}:{seconds}"
-  }
 }
 
 fn written_cell(heading: Str, race: Race, boat: Boat, edit rng: random.Rng) -> Text {
@@ -374,20 +321,6 @@ test "a file is read back as the races that it was written from" (
   races = drawn_races(entries, edit rng)
   rows = written_rows(races, layout, edit rng)
   expect parse(written_file(rows, layout, edit rng)) == races
-}
-
-test "losing a digit between a colon and the point never leaves a time" (
-  drawn: Microseconds,
-  seed: u64,
-) {
-  var rng = random.new(seed)
-  typed = written_time(Seconds.units(drawn), edit rng)
-  colon = typed.find(':') else return
-  for at in colon + 1..typed.find_or_end('.') {
-    if typed[at] == ':' { continue }
-    expect parse_time(typed[..at] + typed[at + 1..]) is none
-    expect parse_time(typed[..at]) is none
-  }
 }
 
 // At the slowest pace, this takes just under the day that a time may last.
@@ -506,10 +439,6 @@ test "a ditto mark is never taken for a name, a distance or a time" (
   expect parse(written_file(rows, layout, edit rng)) fails Mistake { .. }
 }
 
-// Unicode's quotation marks, and then the double prime and the ditto mark itself.
-const every_ditto =
-  "\"'«»‘’‚‛“”„\u{201f}‹›⹂「」『』\u{301d}\u{301e}\u{301f}﹁﹂﹃﹄\u{ff02}＇｢｣" + "\u{2033}\u{3003}"
-
 test "every quotation mark is refused as a ditto mark, in every column" {
   column = each(Column.all)
   mark = each(every_ditto.char_list())
@@ -518,13 +447,6 @@ test "every quotation mark is refused as a ditto mark, in every column" {
   var row = ""
   csv.add_exact_row(edit row, cells, ',', :lf)
   expect mistake_in_row(row) == "line 3: the {column.name} has a ditto mark, so write it out"
-}
-
-test "no other character is a ditto mark" {
-  for code in 0..=0x10ffff {
-    char = Char.of(u32(code)) else continue
-    if is_ditto("{char}") { expect every_ditto.chars.has(char) }
-  }
 }
 
 // Punctuation, symbols, a lone accent, and two fillers that Unicode calls letters but nobody sees.
