@@ -1,6 +1,9 @@
+import csv
 import random
-import ./seat_race { FinishTime, Seconds }
+import unicode
+import ./seat_race { Boat, FinishTime, Meters, RaceId, Seconds }
 import ./src/fixtures { race }
+import ./src/results/columns { Column }
 import ./src/results/names { every_ditto }
 import ./src/results/times { Microseconds, written_time }
 

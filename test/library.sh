@@ -31,8 +31,18 @@ fn main() {
   needed = analysis.needed_tolerance(analysis.standings.groups[0])
   Console.print("{give_or_take} {needed} {analysis.pick(1, ["Cat", "Ann"]).seated.join(" ")}")
   Console.print("{analysis == seat_race.analyze(results_file.parse(results))}")
+
+  _ = results_file.parse("race") catch results_file.Mistake(found) {
+    Console.print("{found == results_file.Mistake { line: 1, message: found.message }} {found}")
+  }
 }
 STET
 
 stet run src/main.stet > out
-printf 'Ann 0.000000\nCat 2.000000\n0.50 0.000000 Ann\ntrue\n' | diff - out
+diff - out <<'OUT'
+Ann 0.000000
+Cat 2.000000
+0.50 0.000000 Ann
+true
+true line 1: the header has no session column
+OUT
