@@ -4,12 +4,11 @@ import unicode
 import ./seat_race { Boat, FinishTime, Meters, RaceId, Seconds }
 import ./src/fixtures { race }
 import ./src/results/columns { Column }
+import ./src/results/lines { open_quote }
 import ./src/results/names { every_ditto }
 import ./src/results/times { Microseconds, written_time }
 
 const header = "session,race,distance,boat,time,crew\n"
-
-const open_quote = "a quote isn't closed on this line, so close the quote or remove the line break"
 
 fn mistake_in(text: Str) -> Text {
   _ = parse(text) catch e { return "{e}" }

@@ -1,4 +1,4 @@
-import ./src/fixtures { Course, Tenths, race }
+import ./src/fixtures { Berth, Course, Heat, Rower, Tenths, race, races_from }
 
 test "no races give an empty analysis" {
   analysis = analyze([])
@@ -34,48 +34,42 @@ test "a contradiction only puts its own group in dispute" {
   expect analysis.standings.groups.map(group => analysis.is_disputed(group)) == [true, false]
 }
 
-type Seat = Int where 0 <= it < 3
-data Piece { blue_seat: Seat, red_seat: Seat, wind: Tenths }
-
-// A boat's time, if each rower takes their own number of tenths off it.
-fn time_of(crew: [Int], speeds: [Tenths], handicap: Int) -> Seconds {
-  Seconds.units((2000 + handicap - crew.sum(rower => speeds[rower])) * 100_000)
+// The boat with the time that it would row, if each rower took their own number of tenths off it.
+fn rowed(boat: Boat, speeds: [Tenths], handicap: Int) -> Boat {
+  gain = boat.crew.sum(name => speeds[Int(Rower.from_name(name) else panic("it's a Rower"))])
+  Boat { ..boat, time: Seconds.units((2000 + handicap - gain) * 100_000) }
 }
 
 test "a simulated practice reveals the true speeds, whatever the hulls and the wind" (
   speeds: [Tenths; 6],
   hull: Tenths,
-  pieces: List<Piece>,
+  winds: [Tenths; 12],
+  trades: List<(Berth, Berth)>,
 ) {
-  var blue = [0, 1, 2], red = [3, 4, 5], results = List<Race>(), swapped = List<(Int, Int)>()
-  for at, piece in pieces.first_items(12) {
-    if at > 0 {
-      swapped.push((blue[piece.blue_seat], red[piece.red_seat]))
-      swap(edit blue[piece.blue_seat], edit red[piece.red_seat])
-    }
-
-    blue_crew = blue.map(rower => "{rower}").join(" ")
-    red_crew = red.map(rower => "{rower}").join(" ")
-    blue_time = time_of(blue, speeds, piece.wind + hull)
-    results.push(race("{at}", blue_crew, blue_time, red_crew, time_of(red, speeds, piece.wind)))
+  heats = trades.first_items(12).map(((blue, red)) => Heat { change: :swap(blue, red), lead: 0 })
+  var results = List<Race>()
+  for at, drawn in races_from(heats) {
+    blue = rowed(drawn.first, speeds, winds[at] + hull)
+    results.push(Race(drawn.id, drawn.distance, blue, rowed(drawn.second, speeds, winds[at])))
   }
 
   analysis = analyze(results, tolerance: 0)
   expect analysis.contradictions.is_empty() and analysis.skipped.is_empty()
-  for (one, other) in swapped {
-    expect analysis.standings.margin("{one}", "{other}") is not none
+  for at in 1..results.size {
+    one = results[at].first.crew[trades[at].0]
+    other = results[at].second.crew[trades[at].1]
+    expect analysis.standings.margin(one, other) is not none
   }
 
-  for one in 0..6 {
-    for other in 0..6 {
-      margin = analysis.standings.margin("{one}", "{other}") else continue
-      expect margin.units == (speeds[one] - speeds[other]) * 100_000
+  for one in Rower.all {
+    for other in Rower.all {
+      margin = analysis.standings.margin(one.name, other.name) else continue
+      expect margin.units == (speeds[Int(one)] - speeds[Int(other)]) * 100_000
     }
   }
 }
 
-data Outing { course: Course, hull: Tenths, wind: Tenths, rower: Index, rival: Index }
-type Index = Int where 0 <= it < 6
+data Outing { course: Course, hull: Tenths, wind: Tenths, rower: Rower, rival: Rower }
 
 // Each outing is two races of singles, in which a rower's speed counts for more on a longer course.
 test "outings over different distances reveal the true speeds" (
@@ -87,18 +81,18 @@ test "outings over different distances reveal the true speeds" (
     if rower == rival { continue }
     for name, (blue, red) in [(rower, rival), (rival, rower)] {
       start = 200_000_000 + name * wind * 100_000
-      blue_time = Seconds.units(start + hull * 100_000 - speeds[blue] * 100 * course.meters)
-      red_time = Seconds.units(start - speeds[red] * 100 * course.meters)
-      results.push(race("{name}", "{blue}", blue_time, "{red}", red_time, "{at}", course.meters))
+      blue_time = Seconds.units(start + hull * 100_000 - speeds[Int(blue)] * 100 * course.meters)
+      red_time = Seconds.units(start - speeds[Int(red)] * 100 * course.meters)
+      results.push(race("{name}", blue.name, blue_time, red.name, red_time, "{at}", course.meters))
     }
   }
 
   analysis = analyze(results, tolerance: 0)
   expect analysis.contradictions.is_empty() and analysis.unranked.is_empty()
-  for one in 0..6 {
-    for other in 0..6 {
-      estimate = analysis.estimate("{one}", "{other}") else continue
-      expect estimate.margin.units == (speeds[one] - speeds[other]) * 100_000
+  for one in Rower.all {
+    for other in Rower.all {
+      estimate = analysis.estimate(one.name, other.name) else continue
+      expect estimate.margin.units == (speeds[Int(one)] - speeds[Int(other)]) * 100_000
       expect estimate.chain.sum(step => step.margin()) == estimate.margin
     }
   }

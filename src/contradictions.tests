@@ -1,4 +1,4 @@
-import ./fixtures { Outcome, beats, comparisons_of, every_bad_loop }
+import ./fixtures { FewOutcomes, beats, comparisons_of, every_bad_loop, numbered, ring }
 
 // Each loop as its rowers, in order.
 fn rounds(comparisons: [Comparison], tolerance: Tolerance) -> List<Text> {
@@ -20,16 +20,14 @@ test "a loop can disagree without anyone beating themselves" {
 }
 
 test "a loop is found though the two halves of it are each within the tolerance" {
-  square = [beats("A", "B", 1.2), beats("B", "C", 1.2), beats("C", "D", 1.2), beats("D", "A", 1.2)]
+  square = ring(["A", "B", "C", "D"], 1.2)
   expect rounds(square + [beats("A", "C", 0)], 1) == ["A B C D"]
 }
 
 test "a long loop is found" {
-  ring = List.filled_by(60, at => beats("r{at}", "r{(at + 1) % 60}", 0.6))
-  expect find(ring, 0.5) == [Contradiction { steps: ring }]
+  steps = ring(numbered(60), 0.6)
+  expect find(steps, 0.5) == [Contradiction { steps }]
 }
-
-type FewOutcomes = List<Outcome> where it.size <= 14
 
 test "the report matches a search of every loop" (outcomes: FewOutcomes) {
   tolerance: Tolerance = each(0, 0.5, 1.5)

@@ -1,4 +1,4 @@
-import ./fixtures { Outcome, beats, comparisons_of }
+import ./fixtures { Outcome, beats, comparisons_of, numbered, ring }
 
 test "evidence that agrees needs no tolerance" {
   expect needed_tolerance([]) == 0
@@ -13,13 +13,11 @@ test "a loop needs its error shared among its comparisons, and rounded up" {
 }
 
 test "a long loop can need more than a short one" {
-  ring = List.filled_by(60, at => beats("r{at}", "r{(at + 1) % 60}", 3))
-  expect needed_tolerance(ring + [beats("r0", "r1", 1)]) == 3
+  expect needed_tolerance(ring(numbered(60), 3) + [beats("r0", "r1", 1)]) == 3
 }
 
 test "a dispute can need more than any tolerance that can be set" {
-  ring = List.filled_by(100, at => beats("r{at}", "r{(at + 1) % 100}", 86_399, distance: 1))
-  expect needed_tolerance(ring) == 86_399_000
+  expect needed_tolerance(ring(numbered(100), 86_399, distance: 1)) == 86_399_000
 }
 
 test "the loops agree at the needed tolerance, and not at a hundredth less" (

@@ -1,5 +1,6 @@
 import ./fixtures {
-  Outcome, Rower, Tenths, beats, comparisons_of, parts_per_microsecond, unrounded_margin,
+  Outcome, Rower, Tenths, beats, comparisons_of, numbered, parts_per_microsecond, ring,
+  unrounded_margin,
 }
 import ./groups
 
@@ -66,13 +67,13 @@ test "no nudge to one rower's speed fits the evidence better" (outcomes: List<Ou
 }
 
 test "a long chain loses no precision" {
-  rowers = List.filled_by(300, at => "r{at}")
+  rowers = numbered(300)
   evidence = List.filled_by(299, at => beats(rowers[at + 1], rowers[at], 1.000001))
   expect rounded_speeds(rowers, evidence)[299] == 299.000299
 }
 
 test "one set of equations is solved for different totals" {
-  triangle = [beats("Ann", "Bea", 0), beats("Bea", "Cat", 0), beats("Cat", "Ann", 0)]
+  triangle = ring(["Ann", "Bea", "Cat"], 0)
   equations = Equations(3, Numbering.by_name(triangle).arcs(triangle))
   expect equations.solve([3.0, -3.0, 0.0]) == [0.0, -2.0, -1.0]
   expect equations.solve([0.0, -6.0, 6.0]) == [0.0, -2.0, 2.0]

@@ -1,4 +1,4 @@
-// Short ways to write races in tests.
+// Short ways to write races and comparisons in tests, and to draw them.
 import ./certainty { Certainty }
 import ./races { Boat, FinishTime, Meters, Race, RaceId, Seconds }
 import ./standings
@@ -40,6 +40,18 @@ pub fn beats(rower: Str, rival: Str, margin: Seconds, distance: Meters = 1000) -
   }
 }
 
+// The names r0, r1 and so on.
+pub fn numbered(count: Size, prefix: Str = "r") -> List<Text> {
+  List.filled_by(count, at => "{prefix}{at}")
+}
+
+// Each rower beats the next by `margin`, and the last beats the first.
+pub fn ring(rowers: [Text], margin: Seconds, distance: Meters = 1000) -> List<Comparison> {
+  List.filled_by(rowers.size, at => {
+    beats(rowers[at], rowers[(at + 1) % rowers.size], margin, distance)
+  })
+}
+
 // Every group gets this tolerance, whether it's in dispute or not.
 pub fn certainty_of(comparisons: [Comparison], tolerance: Seconds = 0.5) -> Certainty {
   ranked = standings.rank(comparisons)
@@ -50,6 +62,7 @@ pub fn certainty_of(comparisons: [Comparison], tolerance: Seconds = 0.5) -> Cert
 pub type Rower = ann | bea | cat | dee | eve | fay
 pub type Tenths = Int where -40 <= it <= 40
 pub data Outcome { rower: Rower, rival: Rower, tenths: Tenths, course: Course }
+pub type FewOutcomes = List<Outcome> where it.size <= 14  // Few enough to try every loop.
 
 // Over 750, 1500 and 1750 m, most margins have to be rounded.
 pub table Course | meters: Meters {

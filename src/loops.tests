@@ -1,4 +1,4 @@
-import ./fixtures { beats }
+import ./fixtures { beats, numbered, ring }
 
 fn agree(comparisons: [Comparison], tolerance: Tolerance) -> Bool {
   all_agree(both_ways(comparisons), tolerance)
@@ -10,7 +10,7 @@ test "evidence with no loop always agrees" {
 }
 
 test "three rowers who each beat the next disagree, if it's by more than the tolerance" {
-  triangle = [beats("Ann", "Bea", 1), beats("Bea", "Cat", 1), beats("Cat", "Ann", 1)]
+  triangle = ring(["Ann", "Bea", "Cat"], 1)
   expect agree(triangle, 1)
   expect not agree(triangle, 0.999999)
 }
@@ -28,6 +28,5 @@ test "rounding doesn't make an exact loop disagree" {
 }
 
 test "a long loop of the largest margins doesn't overflow" {
-  ring = List.filled_by(500, at => beats("r{at}", "r{(at + 1) % 500}", 86_399_999))
-  expect not agree(ring, 0.5)
+  expect not agree(ring(numbered(500), 86_399_999), 0.5)
 }

@@ -1,4 +1,4 @@
-import ./fixtures { Outcome, Rower, beats, certainty_of, comparisons_of }
+import ./fixtures { FewOutcomes, Rower, beats, certainty_of, comparisons_of, ring }
 import ./races { to_hundredths }
 import ./swaps { Comparison }
 
@@ -20,14 +20,9 @@ test "the next swap links the first candidate to the first who isn't linked to t
 
 test "of swaps that are equally in doubt, the earliest in the table is next" {
   // Ann and Dee are as far apart as Bea and Cat, and the other two pairs have been rowed.
-  ring = [
-    beats("Ann", "Bea", 0),
-    beats("Bea", "Dee", 0),
-    beats("Dee", "Cat", 0),
-    beats("Cat", "Ann", 0),
-  ]
-  expect pick_from(ring, 2, ["Dee", "Cat", "Bea", "Ann"]).next_swap == ("Ann", "Dee")
-  expect pick_from(ring, 1, ["Cat", "Bea", "Ann"]).next_swap == ("Ann", "Bea")
+  square = ring(["Ann", "Bea", "Dee", "Cat"], 0)
+  expect pick_from(square, 2, ["Dee", "Cat", "Bea", "Ann"]).next_swap == ("Ann", "Dee")
+  expect pick_from(square, 1, ["Cat", "Bea", "Ann"]).next_swap == ("Ann", "Bea")
 }
 
 test "a rower who is listed first but is slightly slower has a negative margin" {
@@ -60,8 +55,6 @@ fn possible_orders(sure: Certainty, rowers: [Text]) -> List<List<Text>> {
       possible_orders(sure, rowers.filter(other => other != first)).map(rest => [first] + rest)
     })
 }
-
-type FewOutcomes = List<Outcome> where it.size <= 12
 
 test "however the close calls fall, a pick stands" (outcomes: FewOutcomes, named: List<Rower>) {
   sure = certainty_of(comparisons_of(outcomes))

@@ -1,5 +1,5 @@
 import random
-import ./fixtures { Outcome, Rower, beats, comparisons_of }
+import ./fixtures { Outcome, Rower, beats, comparisons_of, numbered }
 
 fn tables(standings: Standings) -> List<Text> {
   standings.groups.map(group => {
@@ -149,7 +149,7 @@ test "races that have no bearing on a margin don't move it by a microsecond" (
 test "a margin is the nearest microsecond to the exact one, along a chain of any steps" (
   seed: u64,
 ) {
-  var rng = random.new(seed), rowers = List.filled_by(61, at => "r{at}")
+  var rng = random.new(seed), rowers = numbered(61)
   rng.shuffle(edit rowers)
   largest = each(1_000_000, 1_000_000_000, 10_000_000_000_000)
   var evidence = List<Comparison>(), sixths = List.filled(1, 0)

@@ -2,6 +2,7 @@
 import tasks
 import server/scenarios { CommandResult, run_command, start_command, write_file }
 import ../fixtures { Heats, Rower, race, races_from }
+import ../results/lines { open_quote }
 
 const squad: Str = embed "../../examples/squad.csv"
 const squad_report: Str = embed "../../examples/squad.txt"
@@ -778,8 +779,6 @@ test "a curly apostrophe doesn't hide a contradiction" with scenarios {
       .starts_with("O'Neil and Cat are level.")
   })
 }
-
-const open_quote = "a quote isn't closed on this line, so close the quote or remove the line break"
 
 test "a note may be quoted, but has to stay on its line" with scenarios {
   noted = plain.replace("\n", ",\n").replace("crew,", "crew,note") + ","

@@ -1,5 +1,50 @@
-import ../fixtures { Outcome, Rower, every_bad_loop, race }
-import ../../seat_race { Race }
+import ../fixtures { FewOutcomes, Outcome, Rower, every_bad_loop, race }
+import ../../seat_race { Race, Tolerance }
+
+// Each outcome is a session of singles. Its second race is only rowed if the flag is set.
+type Season = List<(Outcome, Bool)> where it.size <= 12
+
+fn races_of(season: [(Outcome, Bool)]) -> List<Race> {
+  var races = List<Race>()
+  for at, (Outcome { rower, rival, tenths, course }, is_swapped) in season {
+    if rower == rival { continue }
+    time = Seconds.units((2000 + tenths) * 100_000)
+    races.push(race("1", rower.name, 200, rival.name, time, "s{at}", course.meters))
+    if is_swapped {
+      races.push(race("2", rival.name, time, rower.name, 200, "s{at}", course.meters))
+    }
+  }
+
+  races
+}
+
+// The analysis of a season in which every second race was rowed.
+fn analysis_of(outcomes: [Outcome], tolerance: Tolerance) -> Analysis {
+  seat_race.analyze(races_of(outcomes.map(outcome => (outcome, true))), tolerance)
+}
+
+fn bad_loops_of(analysis: Analysis) -> List<List<Comparison>> {
+  every_bad_loop(analysis.standings.comparisons, analysis.tolerance)
+}
+
+// The rows under a heading, with single spaces between their words.
+fn rows_under(text: Str, heading: Str) -> List<Text> {
+  found = text.split_text("\n\n").first_where(part => part.starts_with(heading)) else return []
+  found.lines()[1..].map(line => line.words().list().join(" "))
+}
+
+// The rows of each printed loop.
+fn printed_loops(text: Str) -> List<Text> {
+  text.split_text("\n\n")
+    .filter(part => part.starts_with("Loop "))
+    .map(part => part.lines()[1..].join("\n"))
+}
+
+fn covers(printed: [Text], bad_loop: [Comparison]) -> Bool {
+  bad_loop.any(
+    step => printed.any(rows => rows.contains("  {step.before} and #{step.after.name} "))
+  )
+}
 
 test "a report with nothing valid says why" {
   analysis =
@@ -122,29 +167,6 @@ test "a loop that only just disagrees isn't shown as within what's allowed" {
   expect full(analysis).contains("Loop 1 is out by 1.003333, which is more than the 1 allowed\n")
 }
 
-// Each outcome is a session of singles. Its second race is only rowed if the flag is set.
-type Season = List<(Outcome, Bool)> where it.size <= 12
-
-fn races_of(season: Season) -> List<Race> {
-  var races = List<Race>()
-  for at, (Outcome { rower, rival, tenths, course }, is_swapped) in season {
-    if rower == rival { continue }
-    time = Seconds.units((2000 + tenths) * 100_000)
-    races.push(race("1", rower.name, 200, rival.name, time, "s{at}", course.meters))
-    if is_swapped {
-      races.push(race("2", rival.name, time, rower.name, 200, "s{at}", course.meters))
-    }
-  }
-
-  races
-}
-
-// The rows under a heading, with single spaces between their words.
-fn rows_under(text: Str, heading: Str) -> List<Text> {
-  found = text.split_text("\n\n").first_where(part => part.starts_with(heading)) else return []
-  found.lines()[1..].map(line => line.words().list().join(" "))
-}
-
 test "the report shows each table, loop and unused race of the analysis" (season: Season) {
   analysis = seat_race.analyze(races_of(season))
   text = full(analysis)
@@ -214,7 +236,7 @@ test "the worst loop may be in any group" {
 test "a limit prints the shortlist in place of the loops, and changes nothing else" (
   outcomes: FewOutcomes,
 ) {
-  analysis = seat_race.analyze(races_of(outcomes.map(outcome => (outcome, true))))
+  analysis = analysis_of(outcomes, 0.5)
   found = analysis.contradictions
   parts = full(analysis).split_text("\n\n").map(part => "{part}")
   first = parts.find_where(part => part.starts_with("Loop 1 ")) else parts.size
@@ -238,25 +260,11 @@ test "a limit prints the shortlist in place of the loops, and changes nothing el
   }
 }
 
-// The rows of each printed loop.
-fn printed_loops(text: Str) -> List<Text> {
-  text.split_text("\n\n")
-    .filter(part => part.starts_with("Loop "))
-    .map(part => part.lines()[1..].join("\n"))
-}
-
-fn covers(printed: [Text], bad_loop: [Comparison]) -> Bool {
-  bad_loop.any(
-    step => printed.any(rows => rows.contains("  {step.before} and #{step.after.name} "))
-  )
-}
-
 test "whatever the limit, every loop that disagrees shares a comparison with a printed one" (
   outcomes: FewOutcomes,
 ) {
-  tolerance: Seconds = each(0, 0.5)
-  analysis = seat_race.analyze(races_of(outcomes.map(outcome => (outcome, true))), tolerance)
-  bad_loops = every_bad_loop(analysis.standings.comparisons, tolerance)
+  analysis = analysis_of(outcomes, each(0, 0.5))
+  bad_loops = bad_loops_of(analysis)
   for limit in [none, 1, 2, 3] {
     printed = printed_loops(full(analysis, limit))
     expect bad_loops.all(bad_loop => covers(printed, bad_loop))
@@ -266,9 +274,8 @@ test "whatever the limit, every loop that disagrees shares a comparison with a p
 test "loops are added worst first, and each covers one that would be hidden without it" (
   outcomes: FewOutcomes,
 ) {
-  tolerance: Seconds = each(0, 0.5)
-  analysis = seat_race.analyze(races_of(outcomes.map(outcome => (outcome, true))), tolerance)
-  bad_loops = every_bad_loop(analysis.standings.comparisons, tolerance)
+  analysis = analysis_of(outcomes, each(0, 0.5))
+  bad_loops = bad_loops_of(analysis)
   ranked = printed_loops(full(analysis, Int.max_value()))
   for limit in 1..=3 {
     printed = printed_loops(full(analysis, limit))
@@ -279,8 +286,6 @@ test "loops are added worst first, and each covers one that would be hidden with
     }
   }
 }
-
-type FewOutcomes = List<Outcome> where it.size <= 12
 
 test "a head to head says who is faster, and by the estimate's margin" (
   season: Season,
