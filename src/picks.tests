@@ -71,21 +71,16 @@ test "however the close calls fall, a pick stands" (outcomes: FewOutcomes, named
   }
 }
 
-test "no swap across the last seat is more in doubt than the next one" (
-  outcomes: FewOutcomes,
-  named: List<Rower>,
-) {
-  // A chain through everyone makes sure that they're all linked.
-  chain = List.filled_by(5, at => beats(Rower.all[at].name, Rower.all[at + 1].name, 0.1))
-  sure = certainty_of(comparisons_of(outcomes) + chain, 2)
-  candidates = candidates_of(named)
+// Tries every swap across the last seat, for every number of seats. The candidates are all linked.
+fn expect_most_doubtful_swaps(sure: Certainty, candidates: [Text]) {
   rows = sure.standings.groups[0].standings.filter(row => candidates.has(row.rower))
   for seats in 1..candidates.size {
     var best: (Text, Text)? = none, most = Int.min_value()
     for one in rows[..seats] {
       for other in rows[seats..] {
         give_or_take = sure.give_or_take(one.rower, other.rower) else panic("they're linked")
-        doubt = give_or_take.units - to_hundredths(other.behind - one.behind).units
+        margin = sure.standings.margin(one.rower, other.rower) else panic("they're linked")
+        doubt = give_or_take.units - to_hundredths(margin).units
         if doubt > most {
           best = (one.rower, other.rower)
           most = doubt
@@ -97,4 +92,23 @@ test "no swap across the last seat is more in doubt than the next one" (
     expect pick.next_swap == if pick.undecided.is_empty() { none } else { best }
     expect pick.undecided.is_empty() == (most < 0)
   }
+}
+
+test "no swap across the last seat is more in doubt than the next one" (
+  outcomes: FewOutcomes,
+  named: List<Rower>,
+) {
+  // A chain through everyone makes sure that they're all linked.
+  chain = List.filled_by(5, at => beats(Rower.all[at].name, Rower.all[at + 1].name, 0.1))
+  sure = certainty_of(comparisons_of(outcomes) + chain, 2)
+  expect_most_doubtful_swaps(sure, candidates_of(named))
+}
+
+test "the next swap goes by the margin, and not by the difference of two rounded times" {
+  // Bea is a third of a microsecond behind Ann, and Cat is 0.505 and another third behind Bea.
+  sure = certainty_of([beats("Ann", "Bea", 0.000001, 3000), beats("Bea", "Cat", 1.515001, 3000)])
+  rows = sure.standings.groups[0].standings
+  expect rows[2].behind - rows[1].behind == 0.505001
+  expect choose(sure, 1, ["Bea", "Cat"], false).next_swap == ("Bea", "Cat")
+  expect_most_doubtful_swaps(sure, ["Bea", "Cat"])
 }
