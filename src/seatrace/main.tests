@@ -3,12 +3,10 @@ import tasks
 import server/scenarios { CommandResult, run_command, start_command, write_file }
 import ../fixtures { Heats, Rower, race, races_from }
 import ../results/lines { open_quote }
-
-const squad: Str = embed "../../examples/squad.csv"
-const squad_report: Str = embed "../../examples/squad.txt"
-const week: Str = embed "../../examples/week.csv"
-const friday: Str = embed "../../examples/friday.csv"
-const friday_report: Str = embed "../../examples/friday.txt"
+import ./tests/samples {
+  coxed, dittoed, friday, friday_report, header, misspelled, plain, squad, squad_report,
+  two_disputes, week, win,
+}
 
 fn with_tool(scene: fn()) {
   scenarios.run(
@@ -18,23 +16,6 @@ fn with_tool(scene: fn()) {
     scene,
   )
 }
-
-const plain = """
-  session,race,distance,boat,time,crew
-  Mon,1,1000,Blue,3:58,Ann / Bea
-  Mon,1,1000,Red,4:01,Cat / Dee
-  Mon,2,1000,Blue,3:52,Cat / Bea
-  Mon,2,1000,Red,3:59,Ann / Dee
-  """
-
-// Kit is Blue's cox.
-const coxed = """
-  session,race,distance,boat,time,crew
-  Mon,1,1000,Blue,3:40,Ann / Bea / Kit
-  Mon,1,1000,Red,3:42,Cat / Dee
-  Mon,2,1000,Blue,3:41,Cat / Bea / Kit
-  Mon,2,1000,Red,3:41,Ann / Dee
-  """
 
 const one_unused = "1 race is in no comparison, which the report lists."
 const two_unused = "2 races are in no comparison, which the report lists."
@@ -164,29 +145,8 @@ test "the worst loops are among those that disagree at the coach's tolerance" wi
   })
 }
 
-const two_disputes = """
-  session,race,distance,boat,time,crew
-  Mon,1,1000,Blue,3:40.0,Ann / Bea
-  Mon,1,1000,Red,3:42.0,Cat / Dee
-  Mon,2,1000,Blue,3:41.0,Cat / Bea
-  Mon,2,1000,Red,3:41.0,Ann / Dee
-  Tue,1,1000,Blue,3:46.0,Ann / Bea
-  Tue,1,1000,Red,3:42.0,Cat / Dee
-  Tue,2,1000,Blue,3:41.0,Cat / Bea
-  Tue,2,1000,Red,3:41.0,Ann / Dee
-  Wed,1,1000,Blue,3:40.0,Ann / Bea
-  Wed,1,1000,Red,3:42.0,Eve / Dee
-  Wed,2,1000,Blue,3:41.0,Eve / Bea
-  Wed,2,1000,Red,3:41.0,Ann / Dee
-  Thu,1,1000,Blue,3:44.0,Ann / Bea
-  Thu,1,1000,Red,3:42.0,Eve / Dee
-  Thu,2,1000,Blue,3:41.0,Eve / Bea
-  Thu,2,1000,Red,3:41.0,Ann / Dee
-  """
-
-const also_shown = "Also shown, so that no contradiction is hidden:"
-
 test "a contradiction that the worst loops would hide is also shown" with scenarios {
+  also_shown = "Also shown, so that no contradiction is hidden:"
   with_tool(() => {
     whole = run_command("report -", input: two_disputes)
     expect whole.stdout.contains("Loop 1 is out by 3.00")
@@ -195,18 +155,6 @@ test "a contradiction that the worst loops would hide is also shown" with scenar
       == CommandResult { stdout: whole.stdout.replace("Loop 2", "{also_shown}\n\nLoop 2") }
     expect run_command("report - --worst 2", input: two_disputes) == whole
   })
-}
-
-// The rows of a session in which the winner beats the loser by this many tenths.
-fn win(session: Str, winner: Str, loser: Str, tenths: Int) -> Text {
-  time = 2200 + 2 * tenths
-  """
-
-    {session},1,1000,Blue,3:40.0,{winner} / Bea
-    {session},1,1000,Red,{time / 10}.{time % 10},{loser} / Dee
-    {session},2,1000,Blue,3:41.0,{loser} / Bea
-    {session},2,1000,Red,3:41.0,{winner} / Dee
-    """
 }
 
 test "a loop that shares a comparison with a printed one isn't added" with scenarios {
@@ -221,7 +169,7 @@ test "a loop that shares a comparison with a printed one isn't added" with scena
 }
 
 test "a loop is added to cover one that even the full report doesn't print" with scenarios {
-  input = "session,race,distance,boat,time,crew"
+  input = header
     + win("Mon", "Ann", "Cat", 10)
     + win("Tue", "Cat", "Ann", 30)
     + win("Wed", "Ann", "Cat", 5)
@@ -321,27 +269,26 @@ test "rowing a swap again narrows its give-or-take" with scenarios {
   })
 }
 
-const halfway = """
-  session,race,distance,boat,time,crew
-  Mon,1,1600,Blue,320,Cat
-  Mon,1,1600,Red,322.54,Eve
-  Mon,2,1600,Blue,320,Eve
-  Mon,2,1600,Red,320,Cat
-  Tue,1,1600,Blue,320,Cat
-  Tue,1,1600,Red,322.57,Eve
-  Tue,2,1600,Blue,320,Eve
-  Tue,2,1600,Red,320,Cat
-  Wed,1,1000,Blue,200,Eve
-  Wed,1,1000,Red,201.01,Gil
-  Wed,2,1000,Blue,200,Gil
-  Wed,2,1000,Red,200,Eve
-  Thu,1,1500,Blue,300,Eve
-  Thu,1,1500,Red,302.2,Ann
-  Thu,2,1500,Blue,300,Ann
-  Thu,2,1500,Red,300,Eve
-  """
-
 test "a margin between two hundredths rounds to the even one, beside other races" with scenarios {
+  halfway = """
+    session,race,distance,boat,time,crew
+    Mon,1,1600,Blue,320,Cat
+    Mon,1,1600,Red,322.54,Eve
+    Mon,2,1600,Blue,320,Eve
+    Mon,2,1600,Red,320,Cat
+    Tue,1,1600,Blue,320,Cat
+    Tue,1,1600,Red,322.57,Eve
+    Tue,2,1600,Blue,320,Eve
+    Tue,2,1600,Red,320,Cat
+    Wed,1,1000,Blue,200,Eve
+    Wed,1,1000,Red,201.01,Gil
+    Wed,2,1000,Blue,200,Gil
+    Wed,2,1000,Red,200,Eve
+    Thu,1,1500,Blue,300,Eve
+    Thu,1,1500,Red,302.2,Ann
+    Thu,2,1500,Blue,300,Ann
+    Thu,2,1500,Red,300,Eve
+    """
   with_tool(() => {
     for (time, margin, verdict) in [
       ("201.01", "0.50", "too close to call"),
@@ -482,18 +429,6 @@ test "a pick says if any candidate's group is in dispute" with scenarios {
     ])
   })
 }
-
-const misspelled = """
-  session,race,distance,boat,time,crew
-  Mon,1,1000,Blue,3:40.0,Ann / Bea
-  Mon,1,1000,Red,3:41.2,Cat / Dee
-  Mon,2,1000,Blue,3:41.0,Cat / Bea
-  Mon,2,1000,Red,3:41.0,Ann / Dee
-  Tue,1,1000,Blue,3:46.0,Ann / Bee
-  Tue,1,1000,Red,3:40.0,Cat / Dee
-  Tue,2,1000,Blue,3:41.0,Cat / Bea
-  Tue,2,1000,Red,3:41.0,Ann / Dee
-  """
 
 test "pick and compare say that races were left out" with scenarios {
   with_tool(() => {
@@ -653,18 +588,6 @@ test "an unknown rower is refused" with scenarios {
     )
   })
 }
-
-const dittoed = """
-  session,race,distance,boat,time,crew
-  Mon,1,1000,Blue,3:40,Ann / Bea
-  Mon,1,1000,Red,3:42,Cat / Dee
-  »,2,1000,Blue,3:40,Ann / Dee
-  »,2,1000,Red,3:42,Cat / Bea
-  Tue,3,1000,Blue,3:40,Eve / Dee
-  Tue,3,1000,Red,3:42,Ann / Bea
-  »,4,1000,Blue,3:46,Cat / Dee
-  »,4,1000,Red,3:42,Ann / Bea
-  """
 
 test "a quotation mark of any language isn't a session" with scenarios {
   with_tool(() => {
