@@ -16,6 +16,7 @@ import ./src/picks
 import ./src/races
 import ./src/standings
 import ./src/swaps
+import ./src/units
 
 pub type Boat = races.Boat
 pub type Certainty = certainty.Certainty
@@ -23,15 +24,15 @@ pub type Comparison = swaps.Comparison
 pub type Contradiction = contradictions.Contradiction
 pub type FinishTime = races.FinishTime
 pub type Group = standings.Group
-pub type Hundredths = races.Hundredths
+pub type Hundredths = units.Hundredths
 pub type InvalidPick = picks.InvalidPick
 pub type InvalidRace = races.InvalidRace
-pub type Meters = races.Meters
+pub type Meters = units.Meters
 pub type Mismatch = swaps.Mismatch
 pub type Pick = picks.Pick
 pub type Race = races.Race
 pub type RaceId = races.RaceId
-pub type Seconds = races.Seconds
+pub type Seconds = units.Seconds
 pub type SkippedPair = pairing.SkippedPair
 pub type Standing = standings.Standing
 pub type Standings = standings.Standings
@@ -134,7 +135,7 @@ pub fn Analysis.is_disputed(self, group: Group) -> Bool {
 
 // The least tolerance, in whole hundredths, at which none of the group's loops disagrees.
 pub fn Analysis.needed_tolerance(self, group: Group) -> Seconds {
-  claim result >= 0 and result.units % 10_000 == 0
+  claim result >= 0 and units.is_whole_hundredths(result)
   claim if @standings.groups.has(group) {
     not @has_bad_loop_at(group, result) and (result == 0 or @has_bad_loop_at(group, result - 0.01))
   } by {

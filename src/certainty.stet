@@ -2,9 +2,10 @@
 import ./fit { Equations }
 import ./groups { is_linked }
 import ./numbering { Arc, Numbering }
-import ./races { Hundredths, RaceId, Seconds, to_hundredths }
+import ./races { RaceId }
 import ./standings { Group, Standings }
 import ./swaps { Comparison }
+import ./units { Hundredths, Seconds, float_to_hundredths, to_hundredths }
 
 // Making one takes about as long as ranking did, so keep it to ask about many pairs of rowers.
 pub type Certainty { pub readonly standings: Standings, evidence: List<Evidence> }
@@ -84,11 +85,8 @@ fn Evidence.give_or_take(self, rower: Str, rival: Str) -> Hundredths {
 
   var squares = 0.0
   for weight in @race_weights(rower, rival) { squares += weight * weight }
-  hundredths = (2.0 * squares).sqrt() * F64(@tolerance.units) / 10_000.0
-
-  // The floats' errors are dropped first, so that an exact half rounds as a margin's does.
-  rounded = ((hundredths * 1e6).round() / 1e6).round_half_even()
-  Hundredths.units(rounded.to_int(low: 0) else panic("a linked group has one best fit"))
+  float_to_hundredths((2.0 * squares).sqrt() * F64(@tolerance.units))
+    else panic("a linked group has one best fit")
 }
 
 // How far the margin would move if each race's gap moved by 1 s per 1000 m.

@@ -3,8 +3,9 @@
 import ./coverage { Coverage }
 import ./loop_search
 import ./loops { Tolerance, disagrees, is_made_of }
-import ./races { RaceId, Seconds }
+import ./races { RaceId }
 import ./swaps { Comparison }
+import ./units { Seconds }
 
 // Each step's rival is the next step's rower, and the last step leads back to the first.
 pub data Contradiction { steps: List<Comparison> }

@@ -1,15 +1,13 @@
 // Works out how large a tolerance would settle a dispute.
 import ./loops { has_bad_loop }
 import ./numbering { Arc, Loop, Numbering }
-import ./races { Seconds }
 import ./swaps { Comparison }
-
-const hundredth: Seconds = 0.01
+import ./units { Seconds, hundredth, is_whole_hundredths, share_rounded_up }
 
 // Whether this is the least tolerance, in whole hundredths, at which no loop disagrees.
 pub spec fn is_needed(needed: Seconds, comparisons: [Comparison]) -> Bool {
   needed >= 0
-    and needed.units % 10_000 == 0
+    and is_whole_hundredths(needed)
     and not has_bad_loop(comparisons, needed)
     and (needed == 0 or has_bad_loop(comparisons, needed - 0.01))
 }
@@ -36,8 +34,8 @@ pub fn needed_tolerance(comparisons: [Comparison]) -> Seconds {
 
 // The loop's mean margin, rounded up to the hundredth. A tolerance can't be negative.
 fn needed_by(steps: [Comparison], suspect: Loop) -> Seconds {
-  total = suspect.sum(position => steps[position].margin().units)
-  hundredth * max(total, 0).ceil_div(suspect.size * hundredth.units)
+  total = suspect.sum(position => steps[position].margin())
+  share_rounded_up(max(total, 0), suspect.size)
 }
 
 // Returns a loop for each rower, and one of them has the largest mean margin of any loop. As in

@@ -1,13 +1,7 @@
 // Combines repeated and conflicting evidence by least squares, with every comparison counting once.
 import ./numbering { Arc, Numbering }
-import ./races { Seconds }
 import ./swaps { Comparison }
-
-// Speeds are far finer than a microsecond, so that a margin is only rounded once it's been taken.
-pub type Attoseconds = i128
-
-const microsecond: Attoseconds = 1_000_000_000_000
-const picosecond: Attoseconds = 1_000_000
+import ./units { Attoseconds, margin_in_attoseconds, microsecond, picosecond }
 
 // Returns how much faster each rower is than the first one, over 1000 m. The rowers have to be one
 // whole linked group. Comparisons from other groups are passed over.
@@ -23,7 +17,9 @@ pub fn speeds(rowers: [Text], comparisons: [Comparison]) -> List<Attoseconds> {
   for unit in [microsecond, picosecond, 1] {
     var totals = List<Attoseconds>.filled(rowers.size, 0)
     for arc in arcs {
-      unexplained = fine_margin(comparisons[arc.position]) - (found[arc.from] - found[arc.to])
+      comparison = comparisons[arc.position]
+      margin = margin_in_attoseconds(comparison.swing, comparison.distance)
+      unexplained = margin - (found[arc.from] - found[arc.to])
       totals[arc.from] += unexplained
       totals[arc.to] -= unexplained
     }
@@ -35,25 +31,6 @@ pub fn speeds(rowers: [Text], comparisons: [Comparison]) -> List<Attoseconds> {
   }
 
   found
-}
-
-// `Comparison.margin` rounds down to the microsecond, and those errors would add up along a chain,
-// so that two rowers who are level could get different places.
-fn fine_margin(comparison: Comparison) -> Attoseconds {
-  microsecond * comparison.swing.units * 500 / comparison.distance
-}
-
-// Whether this is the nearest microsecond to so many attoseconds, give or take a picosecond.
-pub spec fn is_nearest(seconds: Seconds, attoseconds: Int) -> Bool {
-  (seconds.units * 1_000_000_000_000 - attoseconds).abs() <= 500_001_000_000
-}
-
-// Rounds a difference of speeds to the nearest microsecond, and a half away from 0. A fit can be a
-// few attoseconds out, so anything within a picosecond of a half counts as one.
-pub fn to_seconds(lead: Attoseconds) -> Seconds {
-  claim is_nearest(result, lead)
-
-  Seconds.units(Int(lead.sign() * ((lead.abs() + microsecond / 2 + picosecond) / microsecond)))
 }
 
 // Each rower's equation says that, over all their comparisons, the estimated margins add up to a

@@ -3,6 +3,7 @@ import ./fixtures {
   unrounded_margin,
 }
 import ./groups
+import ./units { Seconds, to_seconds }
 
 fn rounded_speeds(rowers: [Text], comparisons: [Comparison]) -> List<Seconds> {
   speeds(rowers, comparisons).map(speed => to_seconds(speed))

@@ -1,8 +1,9 @@
 // Short ways to write races and comparisons in tests, and to draw them.
 import ./certainty { Certainty }
-import ./races { Boat, FinishTime, Meters, Race, RaceId, Seconds }
+import ./races { Boat, FinishTime, Race, RaceId }
 import ./standings
 import ./swaps { Comparison }
+import ./units { Meters, Seconds }
 
 // The crew's names are separated by spaces.
 pub fn boat(name: Str, crew: Str, time: FinishTime) -> Boat {

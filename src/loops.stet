@@ -2,8 +2,8 @@
 //
 // A step is a comparison read in one direction, from its rower to its rival. Around a loop, the
 // steps' margins should add up to 0.
-import ./races { Seconds }
 import ./swaps { Comparison }
+import ./units { Seconds }
 
 // How far one comparison may be off, in seconds per 1000 m. A loop is allowed that for each step.
 // This is what a coach may set. A dispute can need more, so the functions here take any Seconds.
@@ -29,10 +29,12 @@ pub spec fn is_chain(steps: [Comparison]) -> Bool {
   steps.size > 0 and every at in 1..steps.size { steps[at - 1].rival == steps[at].rower }
 }
 
-// In microseconds, and rounded down, so that rounding never makes a loop disagree.
-spec fn exact_margin(step: Comparison) -> Int { (step.swing.units * 500).floor_div(step.distance) }
+// Half of the swing over 1000 m, rounded down to whole microseconds.
+spec fn floored_margin(step: Comparison) -> Int {
+  (step.swing.units * (1000 / 2)).floor_div(step.distance)
+}
 
-pub spec fn total_margin(steps: [Comparison]) -> Int { steps.sum(step => exact_margin(step)) }
+pub spec fn total_margin(steps: [Comparison]) -> Int { steps.sum(step => floored_margin(step)) }
 
 // Whether the steps lead back to the first rower, and make them faster than themselves by more than
 // the tolerance explains.
@@ -111,7 +113,7 @@ fn Deficits.explains(self, step: Comparison, tolerance: Seconds) -> Bool {
 // If each step of a chain is explained, so is the whole chain. Around a loop, the deficits cancel.
 proof fn deficits_add_up(deficits: Deficits, path: [Comparison], tolerance: Seconds) {
   claim if is_chain(path) and every step in path {
-    exact_margin(step) - tolerance.units <= deficits.of(step.rival) - deficits.of(step.rower)
+    floored_margin(step) - tolerance.units <= deficits.of(step.rival) - deficits.of(step.rower)
   } {
     total_margin(path) - path.size * tolerance.units
       <= deficits.of(path[path.size - 1].rival) - deficits.of(path[0].rower)

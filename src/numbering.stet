@@ -1,8 +1,8 @@
 // Numbers rowers, so that the fit and the searches can keep what they know about each in a list.
 import ./groups
 import ./loops
-import ./races { Seconds }
 import ./swaps { Comparison }
+import ./units { Seconds }
 
 // A step, from the number of its rower to that of its rival.
 pub data Arc {

@@ -1,6 +1,6 @@
 import ./fixtures { FewOutcomes, Rower, beats, certainty_of, comparisons_of, ring }
-import ./races { to_hundredths }
 import ./swaps { Comparison }
+import ./units { to_hundredths }
 
 fn pick_from(comparisons: [Comparison], seats: Int, candidates: List<Text>) -> Pick {
   choose(certainty_of(comparisons), seats, candidates, false)

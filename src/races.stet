@@ -1,11 +1,8 @@
 // A race as the coach recorded it: two boats, their crews and their finishing times.
-
-// Exact to the microsecond, so that times add up without the errors of floats.
-pub type Seconds = Decimal(6)
+import ./units { Meters, Seconds }
 
 // The limit of a day keeps sums of times far from overflow.
 pub type FinishTime = Seconds where 0 < it <= 86_400
-pub type Meters = Int where it >= 1
 
 // The crew is in seat order. Rowers are told apart by their exact names.
 pub data Boat { name: Text, crew: List<Text>, time: FinishTime }
@@ -93,12 +90,3 @@ pub fn first_repeat(rowers: [Text]) -> Text? {
 pub fn Race.gap(self) -> Seconds { @second.time - @first.time }
 
 pub fn Race.rowers(self) -> List<Text> { @first.crew + @second.crew }
-
-// Results are shown, and ties are judged, to a hundredth of a second.
-pub type Hundredths = Decimal(2)
-
-pub fn to_hundredths(seconds: Seconds) -> Hundredths {
-  claim (result.units * 10_000 - seconds.units).abs() <= 5000
-
-  Hundredths.from_decimal(seconds, :half_even) else panic("fewer places always fit")
-}

@@ -1,8 +1,8 @@
 // Ranks each linked group of rowers on its own.
-import ./fit { Attoseconds }
+import ./fit
 import ./groups { is_compared, is_linked }
-import ./races { Seconds, to_hundredths }
 import ./swaps { Comparison }
+import ./units { Attoseconds, Seconds, is_nearest, to_hundredths, to_seconds }
 
 // `behind` is how many seconds per 1000 m the rower is slower than the fastest of their group.
 pub data Standing { rower: Text, behind: Seconds }
@@ -41,13 +41,13 @@ Speeds is Equal
 spec fn Speeds.is_lead(self, lead: Seconds, rower: Str, rival: Str) -> Bool {
   @by_rower.get(rower) is some(own)
     and @by_rower.get(rival) is some(other)
-    and fit.is_nearest(lead, own - other)
+    and is_nearest(lead, own - other)
 }
 
 fn Speeds.lead(self, rower: Str, rival: Str) -> Seconds {
   claim @is_lead(result, rower, rival)
 
-  fit.to_seconds(@by_rower[rower] - @by_rower[rival])
+  to_seconds(@by_rower[rower] - @by_rower[rival])
 }
 
 // Whether each time behind is the lead that one and the same rower has.

@@ -1,5 +1,6 @@
 // Decides whether two races are a fair test of two rowers, and what that test says.
-import ./races { Meters, Race, RaceId, Seconds }
+import ./races { Race, RaceId }
+import ./units { Meters, Seconds, margin_rounded_down }
 
 // What one valid pair of races says. `rower` began in the first boat and `rival` in the second, and
 // `swing` is how much of its lead the first boat lost when they traded places.
@@ -162,7 +163,7 @@ fn crew_mismatch(before: Race, after: Race) -> Mismatch {
 pub fn Comparison.margin(self) -> Seconds {
   claim 2 * result.units * @distance <= 1000 * @swing.units < 2 * (result.units + 1) * @distance
 
-  Seconds.units((@swing.units * 500).floor_div(@distance))
+  margin_rounded_down(@swing, @distance)
 }
 
 // Whether this is the same evidence as `other`, told from either side.

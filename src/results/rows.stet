@@ -1,6 +1,7 @@
 // Reads each line below the header as one boat in one race.
 import unicode
-import ../races { Boat, FinishTime, Meters, RaceId }
+import ../races { Boat, FinishTime, RaceId }
+import ../units { Meters }
 import ./columns { Column }
 import ./lines { Line, Mistake }
 import ./names { Spellings, has_letter_or_digit, is_ditto, looks_blank }

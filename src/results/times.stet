@@ -1,5 +1,6 @@
 // Reads a boat's time, and judges whether a boat could have rowed it.
-import ../races { FinishTime, Meters, Seconds }
+import ../races { FinishTime }
+import ../units { Meters, Seconds }
 
 // Reads seconds, minutes:seconds or hours:minutes:seconds.
 pub fn parse_time(text: Str) -> FinishTime? {

@@ -1,7 +1,7 @@
 // Words an analysis for the coach.
 import printf
 import unicode
-import ../races { to_hundredths }
+import ../units { hundredth, to_hundredths }
 import ../../seat_race {
   Analysis, Certainty, Comparison, Contradiction, Group, Pick, RaceId, Seconds,
 }
@@ -218,7 +218,7 @@ fn seconds(value: Seconds) -> Text { to_hundredths(value).text() }
 
 // To the hundredth, unless that would hide that the value is above the limit.
 fn seconds_above(value: Seconds, limit: Seconds) -> Text {
-  if to_hundredths(value).units * 10_000 > limit.units { seconds(value) } else { exact(value) }
+  if hundredth * to_hundredths(value).units > limit { seconds(value) } else { exact(value) }
 }
 
 fn exact(value: Seconds) -> Text { value.text().without_trailing_zeros() }

@@ -1,5 +1,5 @@
 import ../fixtures { beats, numbered, ring }
-import ../races { Seconds }
+import ../units { Seconds }
 
 // A loop of `size` comparisons that's out by `error`. The name tells equally bad loops apart.
 fn loop_of(name: Str, size: Size, error: Seconds) -> Contradiction {
