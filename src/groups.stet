@@ -20,7 +20,7 @@ pub proof fn comparisons_link(comparisons: [Comparison]) {
   if comparisons.size > 0 { comparisons_link(comparisons[..comparisons.size - 1]) }
 }
 
-pub spec fn is_compared(comparisons: [Comparison], rower: Str) -> Bool {
+pub spec fn is_rower_compared(comparisons: [Comparison], rower: Str) -> Bool {
   any comparison in comparisons { comparison.rower == rower or comparison.rival == rower }
 }
 
@@ -74,7 +74,7 @@ pub fn compared_rowers(comparisons: [Comparison]) -> List<Text> {
     result.has(comparison.rower) and result.has(comparison.rival)
   }
 
-  claim every rower in result { is_compared(comparisons, rower) }
+  claim every rower in result { is_rower_compared(comparisons, rower) }
   claim result.all_distinct(rower => rower)
 
   var rowers = Set<Text>()
@@ -99,7 +99,7 @@ pub fn linked_groups(comparisons: [Comparison]) -> List<List<Text>> {
 
   claim every group in result { group.all_distinct(rower => rower) }
   claim every group in result {
-    every rower in group { is_compared(comparisons, rower) }
+    every rower in group { is_rower_compared(comparisons, rower) }
   }
 
   leaders = find_leaders(comparisons)

@@ -34,13 +34,13 @@ pub spec fn has_no_pair_twice(comparisons: [Comparison]) -> Bool {
   comparisons.all_distinct(comparison => (comparison.before, comparison.after))
 }
 
-spec fn is_compared(comparisons: [Comparison], id: RaceId) -> Bool {
+spec fn is_race_used(comparisons: [Comparison], id: RaceId) -> Bool {
   any comparison in comparisons { comparison.before == id or comparison.after == id }
 }
 
 // Whether `unused` names just those of the races that are in no comparison.
 pub spec fn names_the_rest(unused: [RaceId], comparisons: [Comparison], races: [Race]) -> Bool {
-  (every race in races { unused.has(race.id) != is_compared(comparisons, race.id) })
+  (every race in races { unused.has(race.id) != is_race_used(comparisons, race.id) })
     and every id in unused {
       any race in races { race.id == id }
     }
@@ -69,7 +69,7 @@ pub fn pair_up(races: [Race]) -> Pairing {
 
     invariant every race in races {
       _rest.has(race.id.session)
-        or pairing.unused.has(race.id) != is_compared(pairing.comparisons, race.id)
+        or pairing.unused.has(race.id) != is_race_used(pairing.comparisons, race.id)
     }
 
     invariant every later in 0..races.size, earlier in 0..later {
@@ -106,7 +106,7 @@ fn pair_session(races: [Race]) -> Pairing {
     comparisons.append(compare_with_earlier(races[..later], after, edit skipped))
   }
 
-  Pairing { comparisons, skipped, unused: uncompared(races, comparisons) }
+  Pairing { comparisons, skipped, unused: unused_races(races, comparisons) }
 }
 
 // Only the race just before is listed as skipped, if it doesn't make a pair.
@@ -148,12 +148,12 @@ fn compare_with_earlier(
   comparisons
 }
 
-fn uncompared(races: [Race], comparisons: [Comparison]) -> List<RaceId> {
+fn unused_races(races: [Race], comparisons: [Comparison]) -> List<RaceId> {
   claim names_the_rest(result, comparisons, races)
 
   var used = Set<RaceId>()
   for at, comparison in comparisons {
-    invariant every id: RaceId { used.has(id) == is_compared(comparisons[..at], id) }
+    invariant every id: RaceId { used.has(id) == is_race_used(comparisons[..at], id) }
 
     used.add(comparison.before)
     used.add(comparison.after)

@@ -1,6 +1,6 @@
 // Ranks each linked group of rowers on its own.
 import ./fit
-import ./groups { is_compared, is_linked }
+import ./groups { is_rower_compared, is_linked }
 import ./swaps { Comparison }
 import ./units { Attoseconds, Seconds, is_nearest, to_hundredths, to_seconds }
 
@@ -73,7 +73,7 @@ pub type Standings {
 
   // Nobody is ranked without evidence.
   claim every group in @groups {
-    every standing in group.standings { is_compared(@comparisons, standing.rower) }
+    every standing in group.standings { is_rower_compared(@comparisons, standing.rower) }
   }
 
   claim every comparison in @comparisons { @has(comparison.rower) and @has(comparison.rival) }

@@ -1,7 +1,7 @@
 // The seatrace command, which runs the library on a coach's results file.
 import cli
 import io
-import seat_race { Analysis, Tolerance }
+import seat_race { Analysis, InvalidPick, Tolerance }
 import system
 import seat_race/results_file
 import ./report
@@ -34,22 +34,23 @@ fn analyze_file(file: cli.FileOrDash, tolerance: Tolerance) -> Analysis {
   seat_race.analyze(races, tolerance) catch _ { panic("rows with one id are read as one race") }
 }
 
+// `compare` refuses an unknown name in the same words as the library's `pick` does.
 fn find_rower(analysis: Analysis, typed: Str) -> Text {
   results_file.find_name(analysis.rowers(), typed)
-    else fail Failure.bad_request("nobody called {typed} is in the results")
+    else fail Failure.bad_request("{InvalidPick.unknown_rower(typed)}")
 }
 
 fn compare(analysis: Analysis, typed_rower: Str, typed_rival: Str) -> Text {
   rower = find_rower(analysis, typed_rower)
   rival = find_rower(analysis, typed_rival)
   if rower == rival { fail Failure.bad_request("name two different rowers") }
-  report.head_to_head(analysis, rower, rival)
+  report.compare(analysis, rower, rival)
 }
 
 fn pick(analysis: Analysis, seats: Int, typed: [Text]) -> Text {
   candidates = typed.map(name => find_rower(analysis, name))
   chosen = analysis.pick(seats, candidates) catch e { fail Failure.bad_request("{e}") }
-  report.crew(analysis, chosen)
+  report.pick(analysis, chosen)
 }
 
 fn run(options: Options) {

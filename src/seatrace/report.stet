@@ -1,4 +1,5 @@
-// Words an analysis for the coach.
+// Words an analysis for the coach: in `full` for the report command, or as the answer to `compare`
+// or `pick`.
 import printf
 import unicode
 import ../units { hundredth, to_hundredths }
@@ -30,7 +31,7 @@ pub fn full(analysis: Analysis, loop_limit: LoopCount? = none) -> Text {
   sections.join("\n")
 }
 
-pub fn head_to_head(analysis: Analysis, rower: Str, rival: Str) -> Text {
+pub fn compare(analysis: Analysis, rower: Str, rival: Str) -> Text {
   estimate = analysis.estimate(rower, rival)
     else return safe_line("No chain of valid comparisons links {rower} and {rival}.")
       + unused_line(analysis)
@@ -61,15 +62,15 @@ fn give_or_take_line(certainty: Certainty, rower: Str, rival: Str) -> Text {
   "Give or take {give_or_take}, so it's {verdict}.\n"
 }
 
-pub fn crew(analysis: Analysis, pick: Pick) -> Text {
-  var text = names_line("In", pick.seated)
-  text.add(names_line("Undecided", pick.undecided))
-  text.add(names_line("Out", pick.out))
-  if pick.next_swap is some((rower, rival)) {
+pub fn pick(analysis: Analysis, chosen: Pick) -> Text {
+  var text = names_line("In", chosen.seated)
+  text.add(names_line("Undecided", chosen.undecided))
+  text.add(names_line("Out", chosen.out))
+  if chosen.next_swap is some((rower, rival)) {
     text.add(safe_line("Next swap: {rower} and {rival}"))
   }
 
-  if pick.is_disputed {
+  if chosen.is_disputed {
     text.add("Some are in a group with contradictions, which the report lists.\n")
   }
 

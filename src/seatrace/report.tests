@@ -154,8 +154,8 @@ test "a name can't send escapes to the terminal" {
     race("3", "{evil}x", 200, "Bea", 200, session: evil),
   ])
   expect not full(analysis).contains("\u{1b}")
-  expect not head_to_head(analysis, evil, "Bea").contains("\u{1b}")
-  expect not crew(analysis, analysis.pick(1, [evil, "{evil}x"])).contains("\u{1b}")
+  expect not compare(analysis, evil, "Bea").contains("\u{1b}")
+  expect not pick(analysis, analysis.pick(1, [evil, "{evil}x"])).contains("\u{1b}")
 }
 
 test "a loop that only just disagrees isn't shown as within what's allowed" {
@@ -276,10 +276,10 @@ test "loops are added worst first, and each covers one that would be hidden with
 ) {
   analysis = analysis_of(outcomes, each(0, 0.5))
   bad_loops = bad_loops_of(analysis)
-  ranked = printed_loops(full(analysis, Int.max_value()))
+  ordered = printed_loops(full(analysis, Int.max_value()))
   for limit in 1..=3 {
     printed = printed_loops(full(analysis, limit))
-    expect printed == ranked.filter(rows => printed.has(rows))
+    expect printed == ordered.filter(rows => printed.has(rows))
     for at in limit..printed.size {
       rest = printed[..at] + printed[at + 1..]
       expect bad_loops.any(bad_loop => not covers(rest, bad_loop))
@@ -293,7 +293,7 @@ test "a head to head says who is faster, and by the estimate's margin" (
   other: Rower,
 ) {
   analysis = seat_race.analyze(races_of(season))
-  text = head_to_head(analysis, one.name, other.name)
+  text = compare(analysis, one.name, other.name)
   estimate = analysis.estimate(one.name, other.name) else {
     expect text
       == "No chain of valid comparisons links {one.name} and {other.name}.\n{unused_line(analysis)}"

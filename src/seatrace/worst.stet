@@ -57,9 +57,9 @@ pub fn shortlist(
   // This one is checked on every call.
   claim contradictions.hide_none(result.worst + result.added, comparisons, tolerance)
 
-  ranked = worst_first(found).map(at => found[at])
-  worst = ranked.first_items(limit)
-  added = loops_to_add(ranked, worst.size, comparisons, tolerance).map(at => ranked[at])
+  ordered = worst_first(found).map(at => found[at])
+  worst = ordered.first_items(limit)
+  added = loops_to_add(ordered, worst.size, comparisons, tolerance).map(at => ordered[at])
   unreported = Coverage(worst + added).uncovered(comparisons)
   if not loops.all_agree(loops.both_ways(unreported), tolerance) {
     panic("the added loops leave none hidden")
@@ -71,20 +71,20 @@ pub fn shortlist(
 // Returns the positions of the later loops that have to be shown with the first `count`, so that
 // none is hidden. Starting from the last, each is left out if the rest can do without it.
 fn loops_to_add(
-  ranked: [Contradiction],
+  ordered: [Contradiction],
   count: Size,
   comparisons: [Comparison],
   tolerance: Tolerance,
 ) -> List<Size> {
-  var named = Coverage(ranked), unreported = Agreement(comparisons, tolerance)
+  var named = Coverage(ordered), unreported = Agreement(comparisons, tolerance)
   if not unreported.admit(named.uncovered(comparisons)) {
     panic("all the loops together hide none")
   }
 
   var needed = List<Size>()
-  for at in reverse count..ranked.size {
-    if unreported.admit(ranked[at].steps.filter(step => named.loop_count(step) == 1)) {
-      named.remove(ranked[at])
+  for at in reverse count..ordered.size {
+    if unreported.admit(ordered[at].steps.filter(step => named.loop_count(step) == 1)) {
+      named.remove(ordered[at])
     } else {
       needed.push(at)
     }
@@ -97,23 +97,23 @@ fn worst_first(found: [Contradiction]) -> List<Size> {
   require found.all(contradiction => contradiction.steps.size > 0)
   claim is_worst_first(result, found)
 
-  var ranks = List.filled_by(found.size, at => rank_of(found[at], at))
-  ranks.sort_with(comes_before)
-  ranks.map(rank => rank.position)
+  var severities = List.filled_by(found.size, at => severity_of(found[at], at))
+  severities.sort_with(comes_before)
+  severities.map(severity => severity.position)
 }
 
 // What a loop is out by in microseconds, its number of comparisons and where it came.
-data Rank { error: Int, size: Size, position: Size } where size > 0
+data Severity { error: Int, size: Size, position: Size } where size > 0
 
-fn rank_of(contradiction: Contradiction, position: Size) -> Rank {
+fn severity_of(contradiction: Contradiction, position: Size) -> Severity {
   require contradiction.steps.size > 0
   claim result.error == total_margin(contradiction.steps)
 
-  Rank { error: contradiction.disagreement().units, size: contradiction.steps.size, position }
+  Severity { error: contradiction.disagreement().units, size: contradiction.steps.size, position }
 }
 
 // Multiplying across avoids a division's rounding.
-fn comes_before(one: Rank, other: Rank) -> Bool {
+fn comes_before(one: Severity, other: Severity) -> Bool {
   lead = i128(one.error) * other.size - i128(other.error) * one.size
   lead > 0 or (lead == 0 and one.position < other.position)
 }
