@@ -130,7 +130,7 @@ pub fn Analysis.is_disputed(self, group: Group) -> Bool {
     bad_loops_are_reported(self, group)
   }
 
-  @contradictions.any(found => found.steps.any(step => group.has(step.rower)))
+  disputes.is_disputed(group, @contradictions)
 }
 
 // The least tolerance, in whole hundredths, at which none of the group's loops disagrees.
@@ -206,12 +206,14 @@ pub fn Analysis.pick(self, seats: Int, candidates: [Text]) -> Pick fails Invalid
     }
   }
 
-  picks.check_request(@rowers(), seats, candidates)
-  is_disputed = @standings.groups.any(group => {
-    candidates.any(rower => group.has(rower)) and @is_disputed(group)
-  })
+  prove every group in @standings.groups {
+    disputes.is_disputed(group, @contradictions) == @has_bad_loop(group)
+  } by {
+    bad_loops_are_reported(self, group)
+  }
 
-  picks.choose(@certainty(), seats, candidates, is_disputed)
+  picks.check_request(@rowers(), seats, candidates)
+  picks.choose(@certainty(), seats, candidates, @contradictions)
 }
 
 // Everyone who raced, whether they're ranked or not.

@@ -1,8 +1,14 @@
-// Works out how large a tolerance would settle a dispute.
+// Says whether a group is in dispute, and how large a tolerance would settle it.
+import ./contradictions { Contradiction }
 import ./loops { has_bad_loop }
 import ./numbering { Arc, Loop, Numbering }
+import ./standings { Group }
 import ./swaps { Comparison }
 import ./units { Seconds, hundredth, is_whole_hundredths, share_rounded_up }
+
+pub fn is_disputed(group: Group, found: [Contradiction]) -> Bool {
+  found.any(contradiction => contradiction.steps.any(step => group.has(step.rower)))
+}
 
 // Whether this is the least tolerance, in whole hundredths, at which no loop disagrees.
 pub spec fn is_needed(needed: Seconds, comparisons: [Comparison]) -> Bool {

@@ -2,6 +2,8 @@
 part proofs/picks
 
 import ./certainty { Certainty }
+import ./contradictions { Contradiction }
+import ./disputes
 import ./races
 
 // `seated` has those who are in. Each list keeps the order in which the candidates were named.
@@ -78,14 +80,16 @@ pub spec fn Pick.stands(self, sure: Certainty, seats: Int, candidates: [Text]) -
   }
 }
 
-pub fn choose(sure: Certainty, seats: Int, candidates: [Text], is_disputed: Bool) -> Pick {
+pub fn choose(sure: Certainty, seats: Int, candidates: [Text], found: [Contradiction]) -> Pick {
   require 1 <= seats < candidates.size
   claim result.follows_rules(sure, seats, candidates)
   claim result.stands(sure, seats, candidates) by {
     the_rules_stand(result, sure, seats, candidates)
   }
 
-  claim result.is_disputed == is_disputed
+  claim result.is_disputed == any group in sure.standings.groups {
+    disputes.is_disputed(group, found) and any rower in candidates { group.has(rower) }
+  }
 
   var seated = List<Text>(), undecided = List<Text>(), out = List<Text>()
   for rower in candidates {
@@ -100,6 +104,10 @@ pub fn choose(sure: Certainty, seats: Int, candidates: [Text], is_disputed: Bool
   }
 
   next_swap = if undecided.is_empty() { none } else { best_swap(sure, seats, candidates) }
+  is_disputed = sure.standings.groups.any(group => {
+    candidates.any(rower => group.has(rower)) and disputes.is_disputed(group, found)
+  })
+
   Pick { seated, undecided, out, next_swap, is_disputed }
 }
 

@@ -3,7 +3,7 @@ import ./swaps { Comparison }
 import ./units { to_hundredths }
 
 fn pick_from(comparisons: [Comparison], seats: Int, candidates: List<Text>) -> Pick {
-  choose(certainty_of(comparisons), seats, candidates, false)
+  choose(certainty_of(comparisons), seats, candidates, [])
 }
 
 test "a chain through a rower who isn't a candidate counts" {
@@ -62,7 +62,7 @@ test "however the close calls fall, a pick stands" (outcomes: FewOutcomes, named
   orders = possible_orders(sure, candidates)
   expect not orders.is_empty()
   for seats in 1..candidates.size {
-    pick = choose(sure, seats, candidates, false)
+    pick = choose(sure, seats, candidates, [])
     expect (pick.seated + pick.undecided + pick.out).sorted() == candidates.sorted()
     for order in orders {
       expect pick.seated.all(rower => order[..seats].has(rower))
@@ -88,7 +88,7 @@ fn expect_most_doubtful_swaps(sure: Certainty, candidates: [Text]) {
       }
     }
 
-    pick = choose(sure, seats, candidates, false)
+    pick = choose(sure, seats, candidates, [])
     expect pick.next_swap == if pick.undecided.is_empty() { none } else { best }
     expect pick.undecided.is_empty() == (most < 0)
   }
@@ -109,6 +109,6 @@ test "the next swap goes by the margin, and not by the difference of two rounded
   sure = certainty_of([beats("Ann", "Bea", 0.000001, 3000), beats("Bea", "Cat", 1.515001, 3000)])
   rows = sure.standings.groups[0].standings
   expect rows[2].behind - rows[1].behind == 0.505001
-  expect choose(sure, 1, ["Bea", "Cat"], false).next_swap == ("Bea", "Cat")
+  expect choose(sure, 1, ["Bea", "Cat"], []).next_swap == ("Bea", "Cat")
   expect_most_doubtful_swaps(sure, ["Bea", "Cat"])
 }
