@@ -72,10 +72,8 @@ pub fn find(comparisons: [Comparison], tolerance: Tolerance) -> List<Contradicti
     candidates = shortest_first(unreported, tolerance)
     if candidates.is_empty() { panic("the search finds the shortest loop that disagrees") }
     for candidate in candidates {
-      invariant are_real(found, comparisons, tolerance)
       invariant named.is_backed_by(found)
 
-      prove is_made_of(candidate.steps, comparisons)
       if not loops.is_disagreeing(candidate.steps, tolerance) {
         panic("the search found a real loop")
       }

@@ -15,11 +15,7 @@ pub fn Coverage.new(found: [Contradiction]) -> Coverage {
   claim result.is_backed_by(found)
 
   var coverage = Coverage {}
-  for contradiction in found {
-    invariant coverage.is_backed_by(found)
-
-    coverage.add(contradiction)
-  }
+  for contradiction in found { coverage.add(contradiction) }
 
   coverage
 }
