@@ -1,7 +1,9 @@
 // Runs `report`, with and without --worst.
 import server/scenarios { CommandResult, run_command }
 import ../main { with_tool }
-import ./samples { friday, friday_report, header, squad, squad_report, two_disputes, win }
+import ./samples { friday, friday_report, header, monday, squad, squad_report, two_disputes, win }
+
+const readme: Str = embed "../../../README.md"
 
 // Each loop's title, and any line about those that are added or left out, as far as its comma.
 fn loop_lines(command: Str, input: Str = "") -> List<Text> {
@@ -9,6 +11,15 @@ fn loop_lines(command: Str, input: Str = "") -> List<Text> {
     .lines()
     .filter(line => line.starts_with("Loop ") or line.contains(" shown"))
     .map(line => "{line.cut(',').0}")
+}
+
+test "the README's first file gives the report that it shows" with scenarios {
+  unindented = readme.replace("\n    ", "\n")
+  expect unindented.contains("\n\n{monday}\n")
+  with_tool(() => {
+    printed = run_command("report -", input: monday).stdout
+    expect unindented.contains("It prints this report:\n\n{printed}\n")
+  })
 }
 
 test "the example's report, from a file or from standard input" with scenarios {

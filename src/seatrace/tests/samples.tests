@@ -1,5 +1,6 @@
 // The results files that the command's tests run it on. A file for just one test is in that test.
 
+pub const monday: Str = embed "../../../examples/monday.csv"
 pub const squad: Str = embed "../../../examples/squad.csv"
 pub const squad_report: Str = embed "../../../examples/squad.txt"
 pub const week: Str = embed "../../../examples/week.csv"
