@@ -43,7 +43,8 @@ None.
   its session and race, distance, boat, time and crew, whatever the order of the columns.
 - A race is known by its session and its name, and has exactly two rows, anywhere in the file.
 - A cox who's listed counts as one of the crew. The two crews of a race may differ in size.
-- A name keeps its first spelling, and matches on the command line as it does in the file.
+- A name keeps its first spelling, and matches on the command line as it does in the file. The
+  library's `Race` takes names exactly as they are.
 - Invisible characters are ignored in matching names, and aren't letters or digits. A cell or a seat
   with nothing visible is blank.
 - Signs for numbers, such as ② or ½, aren't digits.
@@ -65,6 +66,8 @@ None.
   exactly between two hundredths rounds to the even one.
 - Two comparisons of the same two rowers are a loop of two.
 - What a loop is out by is shown to the hundredth, or in full if it would then look allowed.
+- Where `--worst` has a choice of loops to add, it does without the least bad first. None that it adds
+  could be left out, though another choice might take fewer.
 - The next swap follows its rule even if one of the two is already in or out, or their margin is
   negative. Of two rowers who share a place, the earlier can be 0.01 slower by `compare`, and that
   counts as -0.01.

@@ -49,8 +49,8 @@ Rowers are ranked together only if a chain of comparisons links them, and each s
 table.
 
 It's proved that the right pairs of races count, that only linked rowers are ranked against each other,
-and that a group is marked as in dispute exactly when its results contradict each other. Reading each
-cell of your file, the size of a margin's give-or-take and printing the answers are only tested.
+and that a group is in dispute whenever its results disagree by more than your tolerance. Reading each
+cell of your file, working out how sure a margin is and printing the answers are only tested.
 [What's proved, and what's only tested](#whats-proved-and-whats-only-tested) has the whole account.
 
 ## The three commands
