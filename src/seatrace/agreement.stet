@@ -36,9 +36,10 @@ pub fn Agreement.admit(edit self, comparisons: [Comparison]) -> Bool {
   true
 }
 
-// How much the rival's deficit has to rise to explain the step. It's at most 0 if it already does.
-fn Agreement.shortfall(self, arc: Arc) -> i128 {
-  @deficits[arc.from] + arc.excess - @deficits[arc.to]
+// How much the rival's deficit has to rise to explain the step, if its rower has this deficit. It's
+// at most 0 if it already does.
+fn Agreement.shortfall(self, arc: Arc, deficit: i128) -> i128 {
+  deficit + arc.excess - @deficits[arc.to]
 }
 
 // How far deficits have to rise to explain a new step too. A raise can only shrink as it's passed
@@ -46,14 +47,16 @@ fn Agreement.shortfall(self, arc: Arc) -> i128 {
 // to the step's own rower, which means that the step closes a loop that disagrees.
 fn Agreement.raises_for(self, arc: Arc) -> Map<Size, i128>? {
   var raises = Map<Size, i128>(), waiting = Heap<(i128, Size)>()
-  if @shortfall(arc) > 0 { waiting.push((@shortfall(arc), arc.to), is_larger) }
+  first_raise = @shortfall(arc, @deficits[arc.from])
+  if first_raise > 0 { waiting.push((first_raise, arc.to), is_larger) }
   while waiting.pop(is_larger) is some((raise, rower)) {
     if rower == arc.from { return none }
     if raises.has(rower) { continue }
 
     raises[rower] = raise
+    raised = @deficits[rower] + raise
     for next in @outgoing[rower] {
-      passed_on = raise + @shortfall(next)
+      passed_on = @shortfall(next, raised)
       if passed_on > 0 { waiting.push((passed_on, next.to), is_larger) }
     }
   }
